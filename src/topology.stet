@@ -1,0 +1,32 @@
+// The map of the network, which every agent has before the first round. It says nothing about which
+// links work.
+
+// Each id is a position in the list of that name in a Topology.
+pub type SiteId = Size
+pub type LinkId = Size
+pub type AgentId = Size
+pub type ProbeId = Size
+
+// A link works in both directions or in neither.
+pub data Link { from: SiteId, to: SiteId }
+
+pub data Probe {
+  name: Text,
+  owner: AgentId,       // the only agent that can run it
+  links: List<LinkId>,  // those on its path, each once
+  is_routine: Bool,     // A routine check runs in every round, and a spare probe only on request.
+}
+
+pub data Topology {
+  sites: List<Text> = [],
+  links: List<Link> = [],
+  agents: List<SiteId> = [],
+  probes: List<Probe> = [],
+}
+
+// An agent is named for the site that it's at.
+pub fn Topology.agent_name(self, agent: AgentId) -> Str { @sites[@agents[agent]] }
+
+pub fn Topology.link_name(self, link: LinkId) -> Text {
+  "{@sites[@links[link].from]}~{@sites[@links[link].to]}"
+}
