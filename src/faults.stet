@@ -1,0 +1,124 @@
+// Splits the clues into faults that have no suspect in common, and explains each by itself. Ten
+// faults with three explanations each then take thirty lines, and not 59,049.
+import graph
+import ./covers
+import ./evidence { Clue }
+import ./topology { LinkId }
+
+// A position in a Fault's `groups`.
+pub type GroupId = Size
+
+// One link of each of these groups is broken.
+pub type Explanation = List<GroupId>
+
+pub data Fault {
+  clues: List<Clue>,
+  groups: List<List<LinkId>>,  // the suspects, with those that are in just the same clues together
+  explanations: List<Explanation>,  // the smallest ones
+  quality: covers.Quality,
+}
+
+// Clues are kept together if a chain of shared suspects joins them.
+pub fn split(clues: [Clue]) -> List<List<Clue>> {
+  claim every cluster in result {
+    every clue in cluster { clues.has(clue) }
+  }
+
+  claim every clue in clues {
+    any cluster in result { cluster.has(clue) }
+  }
+
+  var joined = graph.UnionFind.new(), first_clue = Map<LinkId, Size>()
+  for at, clue in clues {
+    for link in clue.suspects { _ = joined.union(at, first_clue.get_or_insert(link, at)) }
+  }
+
+  labels = joined.labels(clues.size)
+  clues.group_by(clue => labels[first_clue[clue.suspects[0]]]).values()
+}
+
+// Whichever link of the group is the broken one, it's among the clue's suspects.
+pub spec fn is_group_of(fault: Fault, group: GroupId, clue: Clue) -> Bool {
+  group < fault.groups.size
+    and fault.groups[group].size > 0
+    and every link in fault.groups[group] { clue.suspects.has(link) }
+}
+
+pub spec fn is_explained(fault: Fault) -> Bool {
+  fault.explanations.size > 0
+    and (every group in fault.groups {
+      every link in group {
+        any clue in fault.clues { clue.suspects.has(link) }
+      }
+    })
+    and every explanation in fault.explanations {
+      every clue in fault.clues {
+        any group in explanation { is_group_of(fault, group, clue) }
+      }
+    }
+}
+
+pub fn explain(clues: [Clue]) -> Fault {
+  proved require every clue in clues { clue.suspects.size > 0 }
+  claim result.clues == clues and is_explained(result)
+
+  groups = group_suspects(clues)
+  found = covers.smallest(clues.map(clue => groups_within(clue, groups)))
+  Fault {
+    clues,
+    groups,
+    explanations: found.covers.map(cover => cover.sorted()).sorted(),
+    quality: found.quality,
+  }
+}
+
+pub fn suspects_of(clues: [Clue]) -> List<LinkId> {
+  claim every link in result {
+    any clue in clues { clue.suspects.has(link) }
+  }
+
+  claim every clue in clues {
+    every link in clue.suspects { result.has(link) }
+  }
+
+  var suspects = Set<LinkId>()
+  for clue in clues { suspects.extend(clue.suspects) }
+  suspects.keys()
+}
+
+fn group_suspects(clues: [Clue]) -> List<List<LinkId>> {
+  claim every group in result {
+    group.size > 0 and every link in group {
+      any clue in clues { clue.suspects.has(link) }
+    }
+  }
+
+  claim every clue in clues {
+    every link in clue.suspects {
+      any group in result {
+        group.has(link) and every other in group { clue.suspects.has(other) }
+      }
+    }
+  }
+
+  suspects_of(clues).group_by(link => clues.map(clue => clue.suspects.has(link))).values()
+}
+
+fn groups_within(clue: Clue, groups: [List<LinkId>]) -> List<GroupId> {
+  claim every id in result {
+    id < groups.size and every link in groups[id] { clue.suspects.has(link) }
+  }
+
+  claim if any group in groups {
+    every link in group { clue.suspects.has(link) }
+  } {
+    result.size > 0
+  }
+
+  var within = List<GroupId>()
+  for id, group in groups {
+    if group.all(link => clue.suspects.has(link)) { within.push(id) }
+  }
+
+  within
+}
