@@ -71,6 +71,13 @@ pub fn gather(probes: [Probe], statuses: [Status]) -> Evidence {
   claim every clue in result.clues { is_true_clue(probes, statuses, clue) }
   claim every named in result.contradictions { is_true_contradiction(probes, statuses, named) }
 
+  // No successful path is left out.
+  claim every probe in 0..probes.size {
+    if statuses[probe] is :passed {
+      every link in probes[probe].links { result.cleared_by.has(link) }
+    }
+  }
+
   // No failure is left out.
   claim every probe in 0..statuses.size {
     if statuses[probe] is :failed {

@@ -122,3 +122,10 @@ fn groups_within(clue: Clue, groups: [List<LinkId>]) -> List<GroupId> {
 
   within
 }
+
+// The broken link, if it's the only one that could be.
+pub fn Fault.certain_link(self) -> LinkId? {
+  [clue] = @clues else return none
+  [link] = clue.suspects else return none
+  link
+}

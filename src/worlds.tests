@@ -1,6 +1,62 @@
-// Helpers for tests.
+// Helpers for tests: small worlds, and a slow model that tries every set of broken links in them.
+import random
+import ./ledger { Status }
 import ./topology { LinkId, Probe }
 
+const link_count = 8
+
 pub fn probes_over(paths: [List<LinkId>]) -> List<Probe> {
-  List.filled_by(paths.size, id => Probe { name: "p{id}", owner: 0, links: paths[id], is_routine: false })
+  List.filled_by(paths.size, id => Probe {
+    name: "p{id}",
+    owner: 0,
+    links: paths[id],
+    is_routine: false,
+  })
+}
+
+fn all_links() -> List<LinkId> { List.filled_by(link_count, link => link) }
+
+pub data World { probes: List<Probe>, statuses: List<Status> }
+
+// Some links are down, about half of the reports are missing, and a few are wrong.
+pub fn World.new(seed: Int) -> World {
+  var rng = random.new(seed)
+  probes = probes_over(List.filled_by(12, _ => rng.sample(all_links(), rng.between(1, 4))))
+  down = rng.sample(all_links(), rng.between(1, 4))
+  statuses = probes.map(probe => match rng.below(20) {
+    0..=7 => Status.unasked
+    8 => :requested
+    9 => if is_cut(probe, down) { :passed } else { :failed }
+    else => if is_cut(probe, down) { :failed } else { :passed }
+  })
+
+  World { probes, statuses }
+}
+
+pub fn is_cut(probe: Probe, down: [LinkId]) -> Bool { probe.links.any(link => down.has(link)) }
+
+fn World.probes_that(self, status: Status) -> List<Probe> {
+  List
+    .filled_by(@probes.size, id => id)
+    .filter(id => @statuses[id] == status)
+    .map(id => @probes[id])
+}
+
+// Every set of links that cuts no passed probe, cuts every failed one that any such set could, and
+// has no link to spare.
+pub fn World.minimal_explanations(self) -> List<List<LinkId>> {
+  passed = @probes_that(:passed)
+  uncleared = all_links().filter(link => not passed.any(probe => probe.links.has(link)))
+  failed = @probes_that(:failed).filter(probe => is_cut(probe, uncleared))
+  List
+    .filled_by(1 << link_count, mask => all_links().filter(link => ((mask >> link) & 1) == 1))
+    .filter(down => down.all(link => uncleared.has(link)) and cuts_all(failed, down))
+    .filter(down => down.all(spare => not cuts_all(failed, down.filter(link => link != spare))))
+}
+
+fn cuts_all(probes: [Probe], down: [LinkId]) -> Bool { probes.all(probe => is_cut(probe, down)) }
+
+pub fn World.smallest_explanations(self) -> List<List<LinkId>> {
+  minimal = @minimal_explanations()
+  minimal.filter(down => minimal.all(other => down.size <= other.size)).sorted()
 }
