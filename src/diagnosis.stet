@@ -93,7 +93,6 @@ proof fn explains_its_failures(fault: Fault, probes: [Probe], statuses: [Status]
 }
 
 fn explain_all(clues: [evidence.Clue]) -> List<Fault> {
-  proved require every clue in clues { clue.suspects.size > 0 }
   claim every fault in result {
     is_explained(fault) and every clue in fault.clues { clues.has(clue) }
   }

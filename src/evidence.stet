@@ -7,7 +7,7 @@ import ./topology { LinkId, Probe, ProbeId }
 pub data Clue {
   suspects: List<LinkId>,  // the links of the first failure's path that weren't cleared
   failures: List<ProbeId>,
-}
+} where suspects.size > 0
 
 // A probe that failed, though each link on its path is on the path of one that passed.
 pub data Contradiction { failed: ProbeId, passed: List<ProbeId> }

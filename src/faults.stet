@@ -59,7 +59,6 @@ pub spec fn is_explained(fault: Fault) -> Bool {
 }
 
 pub fn explain(clues: [Clue]) -> Fault {
-  proved require every clue in clues { clue.suspects.size > 0 }
   claim result.clues == clues and is_explained(result)
 
   groups = group_suspects(clues)

@@ -1,0 +1,158 @@
+// Chooses the probes to ask for next.
+import ./evidence { Clue }
+import ./faults { Fault }
+import ./ledger { Status }
+import ./topology { LinkId, Probe, ProbeId }
+
+// Whether an agent can hope for a probe's report.
+pub type Prospect =
+  | available  // It hasn't been asked for, and its owner seems to be answering.
+  | awaited    // It has been asked for, and isn't overdue.
+  | out_of_reach
+  | reported
+
+// A probe is telling if it crosses a suspect, so that it may fail, and leaves out a suspect of
+// every clue, so that it may pass.
+pub spec fn is_telling(probe: Probe, clues: [Clue]) -> Bool {
+  (any clue in clues {
+    any link in probe.links { clue.suspects.has(link) }
+  })
+    and every clue in clues {
+      any link in clue.suspects { not probe.links.has(link) }
+    }
+}
+
+pub fn telling_probes(probes: [Probe], clues: [Clue]) -> List<ProbeId> {
+  claim every id in result { id < probes.size and is_telling(probes[id], clues) }
+  claim every id in 0..probes.size {
+    if is_telling(probes[id], clues) { result.has(id) }
+  }
+
+  suspects = Set.of(faults.suspects_of(clues))
+  var telling = List<ProbeId>()
+  for id, probe in probes {
+    if probe.links.any(link => suspects.has(link))
+        and not clues.any(clue => clue.is_within(probe.links)) {
+      telling.push(id)
+    }
+  }
+
+  telling
+}
+
+// Returns the most telling probes, best first.
+pub fn next_probes(probes: [Probe], clues: [Clue], prospects: [Prospect]) -> List<ProbeId> {
+  require prospects.size == probes.size
+  claim every id in result {
+    id < probes.size and is_telling(probes[id], clues) and prospects[id] is :available
+  }
+
+  one_per_fault(telling_probes(probes, clues), probes, faults.split(clues), prospects)
+}
+
+// Each fault has one probe under way at a time, since its result decides which is best next, but
+// separate faults are looked into side by side.
+fn one_per_fault(
+  telling: [ProbeId],
+  probes: [Probe],
+  clusters: [List<Clue>],
+  prospects: [Prospect],
+) -> List<ProbeId> {
+  claim every id in result { telling.has(id) and prospects.get(id) is some(:available) }
+
+  cluster_of = index_suspects(clusters)
+  var busy = Set<Size>(), candidates = List<Candidate>()
+  for probe in telling {
+    invariant every candidate in candidates {
+      telling.has(candidate.probe) and prospects.get(candidate.probe) is some(:available)
+    }
+
+    crossed = Set.of(probes[probe].links.filter_map(link => cluster_of.get(link)))
+    match prospects[probe] {
+      :available => candidates.push(Candidate { probe, crossed })
+      :awaited => busy.add_all(crossed)
+      :out_of_reach | :reported => {}
+    }
+  }
+
+  // Ranking is the slow part, so it's only done for the faults that are ready for another probe.
+  candidates.retain(candidate => not busy.has_any(candidate.crossed))
+  var chosen = List<ProbeId>()
+  for candidate in ranked(candidates, probes, clusters) {
+    invariant every id in chosen { telling.has(id) and prospects.get(id) is some(:available) }
+
+    if busy.has_any(candidate.crossed) { continue }
+    busy.add_all(candidate.crossed)
+    chosen.push(candidate.probe)
+  }
+
+  chosen
+}
+
+fn index_suspects(clusters: [List<Clue>]) -> Map<LinkId, Size> {
+  var cluster_of = Map<LinkId, Size>()
+  for at, cluster in clusters {
+    for link in faults.suspects_of(cluster) { cluster_of[link] = at }
+  }
+
+  cluster_of
+}
+
+data Candidate {
+  probe: ProbeId,
+  crossed: Set<Size>,  // the clusters of clues whose suspects it crosses
+}
+
+// The best probe is the one nearest to even odds, which rules out half of the smallest explanations
+// whichever way it goes. Of two that are as near, the likelier to pass is better, since a pass
+// clears links for good. After that, the shorter one brings in fewer new suspects.
+fn ranked(candidates: [Candidate], probes: [Probe], clusters: [List<Clue>]) -> List<Candidate> {
+  claim every candidate in result {
+    any given in candidates { given.probe == candidate.probe }
+  }
+
+  var odds = Map<Size, Odds>(), chances = Map<ProbeId, F64>()
+  for candidate in candidates {
+    var chance_to_pass = 1.0
+    for at in candidate.crossed {
+      if not odds.has(at) { odds[at] = Odds(faults.explain(clusters[at])) }
+      chance_to_pass *= odds[at].chance_to_avoid(probes[candidate.probe].links)
+    }
+
+    chances[candidate.probe] = chance_to_pass
+  }
+
+  candidates.sorted_by(candidate => {
+    chance = chances[candidate.probe]
+    ((chance - 0.5).abs(), -chance, probes[candidate.probe].links.size)
+  })
+}
+
+// Every smallest set of links that explains a fault is taken to be as likely as any other.
+type Odds {
+  fault: Fault,
+  weights: List<F64>,  // by explanation, in proportion to how many sets of links it stands for
+}
+
+fn Odds.new(take fault: Fault) -> Odds {
+  // The counts themselves could be too large for a float.
+  logs = fault.explanations.map(
+    explanation => explanation.sum(group => F64(fault.groups[group].size).ln())
+  )
+  largest = logs.max() else panic("a fault has an explanation")
+  Odds { fault, weights: logs.map(log => (log - largest).exp()) }
+}
+
+// The chance that none of the fault's broken links is among these.
+fn Odds.chance_to_avoid(self, links: [LinkId]) -> F64 {
+  by_group =
+    @fault.groups.map(group => F64(group.count(link => not links.has(link))) / F64(group.size))
+  var avoided = 0.0
+  for at, explanation in @fault.explanations {
+    var weight = @weights[at]
+    for group in explanation { weight *= by_group[group] }
+    avoided += weight
+  }
+
+  avoided / @weights.sum()
+}

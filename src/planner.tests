@@ -1,0 +1,63 @@
+import ./worlds { World, is_cut, probes_over }
+
+// The first probes have failed, and the rest have these prospects.
+fn plan(failed: [List<LinkId>], others: [(List<LinkId>, Prospect)]) -> List<ProbeId> {
+  probes = probes_over(failed + others.map(other => other.0))
+  statuses = List.filled(failed.size, Status.failed) + List.filled(others.size, Status.unasked)
+  prospects = List.filled(failed.size, Prospect.reported) + others.map(other => other.1)
+  next_probes(probes, evidence.gather(probes, statuses).clues, prospects)
+}
+
+test "it asks for the probe that halves the suspects" {
+  expect plan([[0, 1, 2, 3]], [([0], :available), ([0, 1], :available), ([0, 1, 2], :available)])
+    == [2]
+}
+
+test "it doesn't ask for a probe that's bound to fail, or that misses every suspect" {
+  expect plan([[0, 1]], [([0, 1, 2], :available), ([2], :available)]) == []
+}
+
+test "it settles for the next best when the best is out of reach" {
+  expect plan([[0, 1, 2, 3]], [([0, 1], :out_of_reach), ([0], :available)]) == [2]
+}
+
+test "it waits for a probe that's under way, but only for that fault" {
+  expect plan([[0, 1], [2, 3]], [([0], :awaited), ([1], :available), ([2], :available)]) == [4]
+  expect plan([[0, 1], [2, 3]], [([0], :available), ([1], :available), ([2], :available)]) == [2, 4]
+}
+
+test "it tests a lone smallest explanation against a larger one" {
+  // Link 0 would explain both failures, and so would 1 and 2 together.
+  expect plan([[0, 1], [0, 2]], [([0, 3], :available), ([1], :available)]) == [3]
+}
+
+fn splits(probe: Probe, explanations: [List<LinkId>]) -> Int {
+  cut = explanations.count(down => is_cut(probe, down))
+  min(cut, explanations.size - cut)
+}
+
+test "a probe is telling just when two explanations disagree about its result" (seed: Int) {
+  world = World(seed)
+  explanations = world.minimal_explanations()
+  telling = telling_probes(world.probes, evidence.gather(world.probes, world.statuses).clues)
+  for id, probe in world.probes { expect telling.has(id) == (splits(probe, explanations) > 0) }
+}
+
+test "no probe splits the smallest explanations more evenly than the first choice" (seed: Int) {
+  world = World(seed)
+  clues = evidence.gather(world.probes, world.statuses).clues
+  prospects = world.statuses.map(status => if status is :passed | :failed {
+    Prospect.reported
+  } else {
+    :available
+  })
+
+  chosen = next_probes(world.probes, clues, prospects)
+  expect chosen.is_empty() == telling_probes(world.probes, clues).is_empty()
+
+  first = chosen.first() else return
+  explanations = world.smallest_explanations()
+  expect world.probes.all(
+    probe => splits(probe, explanations) <= splits(world.probes[first], explanations)
+  )
+}
