@@ -1,7 +1,6 @@
 // Chooses the probes to ask for next.
 import ./evidence { Clue }
 import ./faults { Fault }
-import ./ledger { Status }
 import ./topology { LinkId, Probe, ProbeId }
 
 // Whether an agent can hope for a probe's report.
@@ -13,25 +12,26 @@ pub type Prospect =
 
 // A probe is telling if it crosses a suspect, so that it may fail, and leaves out a suspect of
 // every clue, so that it may pass.
-pub spec fn is_telling(probe: Probe, clues: [Clue]) -> Bool {
-  (any clue in clues {
-    any link in probe.links { clue.suspects.has(link) }
-  })
-    and every clue in clues {
-      any link in clue.suspects { not probe.links.has(link) }
-    }
+pub spec fn is_telling(probe: Probe, suspects: [LinkId], clues: [Clue]) -> Bool {
+  (any link in probe.links { suspects.has(link) }) and may_pass(probe, clues)
 }
 
-pub fn telling_probes(probes: [Probe], clues: [Clue]) -> List<ProbeId> {
-  claim every id in result { id < probes.size and is_telling(probes[id], clues) }
+spec fn may_pass(probe: Probe, clues: [Clue]) -> Bool {
+  every clue in clues {
+    any link in clue.suspects { not probe.links.has(link) }
+  }
+}
+
+pub fn telling_probes(probes: [Probe], suspects: [LinkId], clues: [Clue]) -> List<ProbeId> {
+  claim every id in result { id < probes.size and is_telling(probes[id], suspects, clues) }
   claim every id in 0..probes.size {
-    if is_telling(probes[id], clues) { result.has(id) }
+    if is_telling(probes[id], suspects, clues) { result.has(id) }
   }
 
-  suspects = Set.of(faults.suspects_of(clues))
+  suspect_set = Set.of(suspects)
   var telling = List<ProbeId>()
   for id, probe in probes {
-    if probe.links.any(link => suspects.has(link))
+    if probe.links.any(link => suspect_set.has(link))
         and not clues.any(clue => clue.is_within(probe.links)) {
       telling.push(id)
     }
@@ -44,10 +44,16 @@ pub fn telling_probes(probes: [Probe], clues: [Clue]) -> List<ProbeId> {
 pub fn next_probes(probes: [Probe], clues: [Clue], prospects: [Prospect]) -> List<ProbeId> {
   require prospects.size == probes.size
   claim every id in result {
-    id < probes.size and is_telling(probes[id], clues) and prospects[id] is :available
+    id < probes.size
+      and prospects[id] is :available
+      and may_pass(probes[id], clues)
+      and any clue in clues {
+        any link in probes[id].links { clue.suspects.has(link) }
+      }
   }
 
-  one_per_fault(telling_probes(probes, clues), probes, faults.split(clues), prospects)
+  telling = telling_probes(probes, faults.suspects_of(clues), clues)
+  one_per_fault(telling, probes, faults.split(clues), prospects)
 }
 
 // Each fault has one probe under way at a time, since its result decides which is best next, but

@@ -1,3 +1,4 @@
+import ./ledger { Status }
 import ./worlds { World, is_cut, probes_over }
 
 // The first probes have failed, and the rest have these prospects.
@@ -39,7 +40,8 @@ fn splits(probe: Probe, explanations: [List<LinkId>]) -> Int {
 test "a probe is telling just when two explanations disagree about its result" (seed: Int) {
   world = World(seed)
   explanations = world.minimal_explanations()
-  telling = telling_probes(world.probes, evidence.gather(world.probes, world.statuses).clues)
+  clues = evidence.gather(world.probes, world.statuses).clues
+  telling = telling_probes(world.probes, faults.suspects_of(clues), clues)
   for id, probe in world.probes { expect telling.has(id) == (splits(probe, explanations) > 0) }
 }
 
@@ -53,7 +55,8 @@ test "no probe splits the smallest explanations more evenly than the first choic
   })
 
   chosen = next_probes(world.probes, clues, prospects)
-  expect chosen.is_empty() == telling_probes(world.probes, clues).is_empty()
+  expect chosen.is_empty()
+    == telling_probes(world.probes, faults.suspects_of(clues), clues).is_empty()
 
   first = chosen.first() else return
   explanations = world.smallest_explanations()

@@ -1,0 +1,143 @@
+// The rules that each agent follows. An agent sees the map, its own probes' results, the gossip
+// that reaches it and the time. It never sees the damage or another agent's state.
+//
+// In each tick, its host passes it the gossip that arrived, runs its due probes, lets it plan, and
+// sends its ledger to its next peers.
+import random
+import ./evidence
+import ./ledger { Ledger, Status, same_results }
+import ./planner { Prospect }
+import ./topology { AgentId, ProbeId, Topology }
+
+// Counts from 0 in each round.
+pub type Tick = Int where 0 <= it <= 1 << 32
+
+// How many peers an agent gossips to in a tick.
+const fanout = 3
+
+// How many ticks an agent waits for a report before it plans without it. Gossip gets to a peer and
+// back in about ten, even among hundreds of agents. A report that comes later is still used.
+const patience = 15
+
+// An agent starts afresh in each round.
+pub type Agent {
+  pub readonly id: AgentId,
+  pub readonly ledger: Ledger,
+  peers: Deque<AgentId>,  // The one that has gone longest without gossip is first.
+  deadlines: Map<ProbeId, Int> = Map(),  // for the requests that it has known of
+  next_plan: Int? = 0,  // Planning again is pointless until there's news, or a deadline passes.
+}
+
+pub fn Agent.new(topology: Topology, id: AgentId, round: Int, edit rng: random.Rng) -> Agent {
+  claim result.ledger.round == round
+  claim every status in result.ledger.statuses { status is :unasked | :requested }
+
+  // A shuffled order spreads news about as fast as random choices do, and leaves nobody out.
+  var others: List<AgentId> = List.filled_by(topology.agents.size, peer => peer)
+  others.retain(peer => peer != id)
+  rng.shuffle(edit others)
+
+  var peers = Deque<AgentId>()
+  for peer in others { peers.push_back(peer) }
+  Agent { id, ledger: Ledger(topology, id, round), peers }
+}
+
+pub fn Agent.receive(edit self, gossip: Ledger) {
+  claim @ledger.round == old @ledger.round and @ledger.statuses.size == old @ledger.statuses.size
+
+  // What it believes of a probe only changes to what gossip from the same round says.
+  claim every probe in 0..@ledger.statuses.size {
+    @ledger.statuses[probe] == (old @ledger.statuses)[probe]
+      or (gossip.round == @ledger.round and @ledger.statuses[probe] == gossip.statuses[probe])
+  }
+
+  if @ledger.merge(gossip) { @next_plan = 0 }
+}
+
+// Its own probes that someone has asked for, and that it hasn't run in this round.
+pub fn Agent.due_probes(self, topology: Topology) -> List<ProbeId> {
+  var due = List<ProbeId>()
+  for probe, status in @ledger.statuses {
+    if status is :requested and topology.probes[probe].owner == @id { due.push(probe) }
+  }
+
+  due
+}
+
+pub fn Agent.record(edit self, probe: ProbeId, has_passed: Bool) {
+  claim @ledger.round == old @ledger.round and @ledger.statuses.size == old @ledger.statuses.size
+  claim every id in 0..@ledger.statuses.size {
+    @ledger.statuses[id]
+      == if id != probe {
+        (old @ledger.statuses)[id]
+      } else if has_passed {
+        Status.passed
+      } else {
+        Status.failed
+      }
+  }
+
+  @ledger.record(probe, has_passed)
+  @next_plan = 0
+}
+
+// Asks for the most telling probes. The requests go out with its gossip.
+pub fn Agent.plan(edit self, topology: Topology, now: Tick) {
+  // However long it has waited, silence doesn't become a result.
+  claim same_results(old @ledger.statuses, @ledger.statuses) and @ledger.round == old @ledger.round
+
+  if not (@next_plan is some(due) and due <= now) { return }
+
+  clues = evidence.gather(topology.probes, @ledger.statuses).clues
+  for probe in planner.next_probes(topology.probes, clues, @prospects(topology, now)) {
+    invariant same_results(old @ledger.statuses, @ledger.statuses)
+      and @ledger.round == old @ledger.round
+
+    @ledger.request(probe)
+  }
+
+  @next_plan = start_waiting(edit @deadlines, @ledger, now)
+}
+
+// Gives each new request a deadline, and returns the next one that's still to come.
+fn start_waiting(edit deadlines: Map<ProbeId, Int>, ledger: Ledger, now: Tick) -> Int? {
+  var upcoming = List<Int>()
+  for probe, status in ledger.statuses {
+    if status is not :requested { continue }
+    deadline = deadlines.get_or_insert(probe, now + patience)
+    if deadline > now { upcoming.push(deadline) }
+  }
+
+  upcoming.min()
+}
+
+// Another agent is out of reach until its gossip has got here, and while it has a report overdue.
+pub fn Agent.prospects(self, topology: Topology, now: Tick) -> List<Prospect> {
+  var is_answering = copy @ledger.has_heard
+  for probe, _ in @deadlines {
+    if @is_overdue(probe, now) { is_answering[topology.probes[probe].owner] = false }
+  }
+
+  List.filled_by(topology.probes.size, probe => match @ledger.statuses[probe] {
+    :passed | :failed => Prospect.reported
+    :requested => if @is_overdue(probe, now) { :out_of_reach } else { :awaited }
+    :unasked => if is_answering[topology.probes[probe].owner] { :available } else { :out_of_reach }
+  })
+}
+
+fn Agent.is_overdue(self, probe: ProbeId, now: Tick) -> Bool {
+  @ledger.statuses[probe] is :requested
+    and @deadlines.get(probe) is some(deadline)
+    and deadline <= now
+}
+
+// The peers to send its ledger to in this tick. It goes on gossiping when it has no news, since it
+// can't know which of its messages were lost.
+pub fn Agent.next_peers(edit self) -> List<AgentId> {
+  claim identical(@ledger, old @ledger)
+
+  var chosen = List<AgentId>()
+  while chosen.size < fanout and @peers.pop_front() is some(peer) { chosen.push(peer) }
+  for peer in chosen { @peers.push_back(peer) }
+  chosen
+}

@@ -1,0 +1,82 @@
+import ./topology { Probe }
+
+// Agent 0's check crosses four links. Agent 1 has the best spare probe and a worse one, and agent 2
+// has another worse one.
+fn three_agents() -> Topology {
+  probes: List<Probe> = [
+    Probe { name: "check", owner: 0, links: [0, 1, 2, 3], is_routine: true },
+    Probe { name: "half", owner: 1, links: [0, 1], is_routine: false },
+    Probe { name: "first", owner: 1, links: [0], is_routine: false },
+    Probe { name: "last", owner: 2, links: [3], is_routine: false },
+  ]
+  Topology { agents: [0, 1, 2], probes }
+}
+
+fn agent(id: AgentId, topology: Topology = three_agents()) -> Agent {
+  var rng = random.new(1)
+  Agent(topology, id, 1, edit rng)
+}
+
+// Agent 0, once its check has failed and it has heard from the others.
+fn alarmed_agent() -> Agent {
+  var alarmed = agent(0)
+  alarmed.record(0, false)
+  for peer in 1..3 { alarmed.receive(agent(peer).ledger) }
+  alarmed.plan(three_agents(), 0)
+  alarmed
+}
+
+test "an agent runs its own checks once, and a spare probe when gossip asks for it" {
+  expect agent(0).due_probes(three_agents()) == [0]
+  expect alarmed_agent().due_probes(three_agents()) == []
+
+  var helper = agent(1)
+  expect helper.due_probes(three_agents()) == []
+  helper.receive(alarmed_agent().ledger)
+  expect helper.due_probes(three_agents()) == [1]
+}
+
+test "it asks nothing of an agent that it hasn't heard from" {
+  var alarmed = agent(0)
+  alarmed.record(0, false)
+  alarmed.receive(agent(2).ledger)
+  alarmed.plan(three_agents(), 0)
+  expect alarmed.ledger.statuses == [:failed, :unasked, :unasked, :requested]
+}
+
+test "it doesn't add to a request that another agent has made" {
+  var bystander = agent(2)
+  bystander.receive(alarmed_agent().ledger)
+  bystander.plan(three_agents(), 1)
+  expect bystander.ledger.statuses == [:failed, :requested, :unasked, :unasked]
+}
+
+test "when a report is overdue it asks someone else, and doesn't count a failure" {
+  var alarmed = alarmed_agent()
+  alarmed.plan(three_agents(), patience - 1)
+  expect alarmed.ledger.statuses == [:failed, :requested, :unasked, :unasked]
+
+  alarmed.plan(three_agents(), patience)
+  expect alarmed.ledger.statuses == [:failed, :requested, :unasked, :requested]
+  expect alarmed.prospects(three_agents(), patience)
+    == [:reported, :out_of_reach, :out_of_reach, :awaited]
+}
+
+test "a late report is used, and its sender is asked again" {
+  var alarmed = alarmed_agent(), helper = agent(1)
+  helper.receive(alarmed.ledger)
+  helper.record(1, false)
+  alarmed.plan(three_agents(), patience)
+
+  alarmed.receive(helper.ledger)
+  alarmed.plan(three_agents(), patience + 1)
+  expect alarmed.ledger.statuses == [:failed, :failed, :requested, :requested]
+}
+
+test "it gossips to every peer before it repeats one" {
+  var gossiper = agent(4, Topology { agents: [0, 1, 2, 3, 4, 5, 6] })
+  expect (gossiper.next_peers() + gossiper.next_peers()).sorted() == [0, 1, 2, 3, 5, 6]
+
+  var alone = agent(0, Topology { agents: [0] })
+  expect alone.next_peers() == []
+}

@@ -1,0 +1,61 @@
+// What a diagnosis leaves open, and whether any probe could still settle it.
+import ./evidence { Clue }
+import ./faults { Fault }
+import ./planner { Prospect }
+import ./topology { LinkId, Probe, ProbeId }
+
+pub data Doubts {
+  lookalikes: List<List<LinkId>>,  // sets of suspects that no available probe can tell apart
+  untried: List<ProbeId>,          // those that could narrow the fault down, but have no report
+}
+
+// The probe crosses both links or neither, or else it's bound to fail because of some clue.
+spec fn is_blind_to(probe: Probe, one: LinkId, other: LinkId, clues: [Clue]) -> Bool {
+  probe.links.has(one) == probe.links.has(other) or any clue in clues {
+    every link in clue.suspects { probe.links.has(link) }
+  }
+}
+
+spec fn look_alike(links: [LinkId], probes: [Probe], prospects: [Prospect], clues: [Clue]) -> Bool {
+  every id in 0..probes.size {
+    if prospects.get(id) is some(:available | :awaited) {
+      every one in links {
+        every other in links { is_blind_to(probes[id], one, other, clues) }
+      }
+    }
+  }
+}
+
+// `clues` are those of all the faults, since one fault can spoil a probe of another.
+pub fn about(fault: Fault, clues: [Clue], probes: [Probe], prospects: [Prospect]) -> Doubts {
+  require prospects.size == probes.size
+  claim every links in result.lookalikes { look_alike(links, probes, prospects, clues) }
+
+  untried = planner.telling_probes(probes, fault.groups.flat_map(group => group), clues)
+  usable = untried.filter(id => prospects[id] is :available | :awaited).map(id => probes[id])
+  var lookalikes = List<List<LinkId>>()
+  for group in fault.groups {
+    invariant every links in lookalikes { look_alike(links, probes, prospects, clues) }
+
+    for links in unseparated(group, usable) {
+      invariant every earlier in lookalikes { look_alike(earlier, probes, prospects, clues) }
+
+      if links.size > 1 { lookalikes.push(links) }
+    }
+  }
+
+  Doubts { lookalikes, untried }
+}
+
+// Splits the group into sets of links that are on just the same of these probes.
+fn unseparated(group: [LinkId], probes: [Probe]) -> List<List<LinkId>> {
+  claim every links in result {
+    every one in links {
+      group.has(one) and every other in links {
+        every probe in probes { probe.links.has(one) == probe.links.has(other) }
+      }
+    }
+  }
+
+  group.group_by(link => probes.map(probe => probe.links.has(link))).values()
+}
