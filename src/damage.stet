@@ -1,0 +1,37 @@
+// What's really wrong with the simulated network in a round. No agent sees this.
+import ./agent { Tick }
+import ./topology { AgentId, LinkId, ProbeId, Topology }
+
+pub type Trouble =
+  | down(LinkId)      // It carries neither probes nor gossip.
+  | stopped(AgentId)  // It runs no probes, and neither sends nor receives gossip.
+  | blocked(ProbeId)  // It fails even if its links work, as it would behind a bad firewall rule.
+
+// It begins at the tick `from`, and is over by the tick `until`, or else lasts out the round.
+pub data Outage { trouble: Trouble, from: Tick = 0, until: Tick? = none }
+
+pub type Percent = Int where 0 <= it <= 100
+
+pub data Conditions {
+  outages: List<Outage> = [],
+  loss: Percent = 0,  // of the gossip whose route works
+  delay: Tick = 0,    // the most extra ticks that gossip may take
+}
+
+// What's wrong in one tick.
+pub type Damage { troubles: Set<Trouble> }
+
+pub fn Conditions.at(self, now: Tick) -> Damage {
+  current =
+    @outages.filter(outage => outage.from <= now and not (outage.until is some(end) and end <= now))
+  Damage { troubles: Set.of(current.map(outage => outage.trouble)) }
+}
+
+pub fn Damage.is_down(self, link: LinkId) -> Bool { @troubles.has(:down(link)) }
+
+pub fn Damage.is_stopped(self, agent: AgentId) -> Bool { @troubles.has(:stopped(agent)) }
+
+pub fn Damage.lets_pass(self, topology: Topology, probe: ProbeId) -> Bool {
+  not @troubles.has(:blocked(probe))
+    and not topology.probes[probe].links.any(link => @is_down(link))
+}

@@ -1,0 +1,56 @@
+// Carries gossip over the same links that the probes test. Each pair of agents has one fixed route,
+// a shortest one, which doesn't heal: news only gets around a dead link by way of other agents.
+import graph
+import random
+import ./damage { Conditions, Damage }
+import ./ledger { Ledger }
+import ./topology { AgentId, Topology }
+
+pub data Message { from: AgentId, to: AgentId, gossip: Frozen<Ledger> }
+
+pub type Network {
+  sites: List<Size>,  // by agent
+  routes: List<graph.ShortestPaths>,  // by agent, from its site
+  clock: Int = 0,  // It runs on between rounds, so slow gossip can arrive in a later one.
+  in_flight: Map<Int, List<Message>> = Map(),  // by when it arrives
+}
+
+pub fn Network.new(topology: Topology) -> Network {
+  edges: List<(Int, Int)> = topology.links.map(link => (link.from, link.to))
+  wiring =
+    graph.Network.undirected(topology.sites.size, edges) else panic("a link joins two of the sites")
+  hop_costs = List.filled(edges.size, u32(1))
+  Network {
+    sites: topology.agents,
+    routes: topology.agents.map(site => wiring.shortest_paths([site], hop_costs)),
+  }
+}
+
+// Returns false if the message is lost. Its sender isn't told.
+pub fn Network.send(
+  edit self,
+  take message: Message,
+  conditions: Conditions,
+  damage: Damage,
+  edit rng: random.Rng,
+) -> Bool {
+  if not @is_route_up(message.from, message.to, damage) or rng.below(100) < conditions.loss {
+    return false
+  }
+
+  arrival = @clock + 1 + rng.between(0, conditions.delay)
+  @in_flight.get_or_insert(arrival, []).push(message)
+  true
+}
+
+// Both directions use the route that starts at the agent with the lower id.
+fn Network.is_route_up(self, one: AgentId, other: AgentId, damage: Damage) -> Bool {
+  route = @routes[min(one, other)].path(@sites[max(one, other)]) else return false
+  not route.edges.any(link => damage.is_down(link))
+}
+
+// Moves on to the next tick, and returns the messages that arrive in it.
+pub fn Network.advance(edit self) -> List<Message> {
+  @clock += 1
+  @in_flight.swap_remove(@clock) else []
+}
