@@ -9,8 +9,10 @@ import ./ledger { Ledger, Status, same_results }
 import ./planner { Prospect }
 import ./topology { AgentId, ProbeId, Topology }
 
+pub const max_tick = 1 << 32  // It only keeps sums of ticks from overflowing.
+
 // Counts from 0 in each round.
-pub type Tick = Int where 0 <= it <= 1 << 32
+pub type Tick = Int where 0 <= it <= max_tick
 
 // How many peers an agent gossips to in a tick.
 const fanout = 3
