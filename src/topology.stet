@@ -30,3 +30,11 @@ pub fn Topology.agent_name(self, agent: AgentId) -> Str { @sites[@agents[agent]]
 pub fn Topology.link_name(self, link: LinkId) -> Text {
   "{@sites[@links[link].from]}~{@sites[@links[link].to]}"
 }
+
+pub fn Topology.link_names(self, links: [LinkId]) -> List<Text> {
+  links.sorted().map(link => @link_name(link))
+}
+
+pub fn Topology.probe_names(self, probes: [ProbeId]) -> List<Text> {
+  probes.sorted().map(probe => @probes[probe].name)
+}
