@@ -22,6 +22,7 @@ pub fn Network.new(topology: Topology) -> Network {
   hop_costs = List.filled(edges.size, u32(1))
   Network {
     sites: topology.agents,
+    // allow(slow-guard): it only checks a list of one site, once for each agent.
     routes: topology.agents.map(site => wiring.shortest_paths([site], hop_costs)),
   }
 }

@@ -23,6 +23,9 @@ pub fn Page.list(edit self, depth: Size, label: Str, names: [Text]) {
   if not names.is_empty() { @line(depth, "{label}: {names.join(", ")}") }
 }
 
+// Adds the text of another page.
+pub fn Page.append(edit self, lines: Str) { @text.add(lines) }
+
 test "a long line wraps under a hanging indent, and an empty list is left out" {
   var page = Page()
   page.list(1, "Nothing", [])
