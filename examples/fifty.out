@@ -2,21 +2,20 @@ Round 1
   What happened
     Damage: pop1~pop2 down
     Routine checks: 1 passed, 50 failed
-    Tick 2: camden ran camden-edge on request, and it failed
     Tick 2: denver ran denver-pop2 on request, and it failed
     Tick 4: boston ran boston-pop1 on request, and it passed
     Gossip: 1800 sent, 0 lost
   Diagnosis by albany, boston, camden, denver, eugene
-    Reports: 2 passed, 52 failed, 0 never arrived
+    Reports: 2 passed, 51 failed, 0 never arrived
     Broken: pop1~pop2
-      Explains 52 failures: albany-web, albany-mail, albany-dns, albany-files, albany-wiki,
+      Explains 51 failures: albany-web, albany-mail, albany-dns, albany-files, albany-wiki,
           albany-crm, albany-chat, albany-vpn, albany-git, albany-backup, boston-web, boston-mail,
           boston-dns, boston-files, boston-wiki, boston-crm, boston-chat, boston-vpn, boston-git,
           boston-backup, camden-web, camden-mail, camden-dns, camden-files, camden-wiki, camden-crm,
           camden-chat, camden-vpn, camden-git, camden-backup, denver-web, denver-mail, denver-dns,
           denver-files, denver-wiki, denver-crm, denver-chat, denver-vpn, denver-git, denver-backup,
           eugene-web, eugene-mail, eugene-dns, eugene-files, eugene-wiki, eugene-crm, eugene-chat,
-          eugene-vpn, eugene-git, eugene-backup, denver-pop2, camden-edge
+          eugene-vpn, eugene-git, eugene-backup, denver-pop2
     Not cleared, but not needed to explain a failure: camden~east, eugene~west, pop2~pop3,
         pop3~edge, edge~spine, spine~rack1, spine~rack2, rack1~web, rack1~mail, rack1~dns,
         rack1~files, rack1~wiki, rack2~crm, rack2~chat, rack2~vpn, rack2~git, rack2~backup
@@ -25,9 +24,9 @@ Round 2
   What happened
     Damage: pop3~edge down, 30% of gossip lost, gossip up to 3 ticks late
     Routine checks: 1 passed, 50 failed
-    Tick 2: camden ran camden-edge on request, and it failed
-    Tick 2: denver ran denver-pop2 on request, and it passed
-    Tick 3: eugene ran eugene-spine on request, and it failed
+    Tick 5: denver ran denver-pop2 on request, and it passed
+    Tick 7: camden ran camden-edge on request, and it failed
+    Tick 10: eugene ran eugene-spine on request, and it failed
     Gossip: 1800 sent, 565 lost, 15 from an earlier round ignored
   Diagnosis by albany, boston, camden, denver, eugene
     Reports: 2 passed, 52 failed, 0 never arrived
@@ -51,9 +50,9 @@ Round 3
   What happened
     Damage: pop1~pop2 down, denver stopped
     Routine checks: 1 passed, 40 failed
-    Tick 2: boston ran boston-pop1 on request, and it passed
-    Tick 2: camden ran camden-edge on request, and it failed
-    Tick 4: eugene ran eugene-spine on request, and it failed
+    Tick 16: camden ran camden-edge on request, and it failed
+    Tick 17: boston ran boston-pop1 on request, and it passed
+    Tick 18: eugene ran eugene-spine on request, and it failed
     Gossip: 1440 sent, 358 lost, 19 from an earlier round ignored
   Diagnosis by albany, boston, camden, eugene
     Reports: 2 passed, 42 failed, 10 never arrived

@@ -17,8 +17,9 @@ pub type Tick = Int where 0 <= it <= max_tick
 // How many peers an agent gossips to in a tick.
 const fanout = 3
 
-// How many ticks an agent waits for a report before it plans without it. Gossip gets to a peer and
-// back in about ten, even among hundreds of agents. A report that comes later is still used.
+// How many ticks an agent waits for a report, or for first word of a peer, before it plans without
+// it. Gossip gets to a peer and back in about ten, even among hundreds of agents. A report that
+// comes later is still used.
 const patience = 15
 
 // An agent starts afresh in each round.
@@ -104,6 +105,7 @@ pub fn Agent.plan(edit self, topology: Topology, now: Tick) {
 // Gives each new request a deadline, and returns the next one that's still to come.
 fn start_waiting(edit deadlines: Map<ProbeId, Int>, ledger: Ledger, now: Tick) -> Int? {
   var upcoming = List<Int>()
+  if now < patience { upcoming.push(patience) }  // for hearing from the other agents at all
   for probe, status in ledger.statuses {
     if status is not :requested { continue }
     deadline = deadlines.get_or_insert(probe, now + patience)
@@ -113,17 +115,20 @@ fn start_waiting(edit deadlines: Map<ProbeId, Int>, ledger: Ledger, now: Tick) -
   upcoming.min()
 }
 
-// Another agent is out of reach until its gossip has got here, and while it has a report overdue.
+// Another agent is out of reach while it has a report overdue, or if none of its gossip has got
+// here. Early in a round that's no sign of trouble, and its probes are worth waiting for.
 pub fn Agent.prospects(self, topology: Topology, now: Tick) -> List<Prospect> {
-  var is_answering = copy @ledger.has_heard
+  unheard: Prospect = if now < patience { :awaited } else { :out_of_reach }
+  var by_owner =
+    @ledger.has_heard.map(was_heard => if was_heard { Prospect.available } else { unheard })
   for probe, _ in @deadlines {
-    if @is_overdue(probe, now) { is_answering[topology.probes[probe].owner] = false }
+    if @is_overdue(probe, now) { by_owner[topology.probes[probe].owner] = :out_of_reach }
   }
 
   List.filled_by(topology.probes.size, probe => match @ledger.statuses[probe] {
     :passed | :failed => Prospect.reported
     :requested => if @is_overdue(probe, now) { :out_of_reach } else { :awaited }
-    :unasked => if is_answering[topology.probes[probe].owner] { :available } else { :out_of_reach }
+    :unasked => by_owner[topology.probes[probe].owner]
   })
 }
 

@@ -36,11 +36,14 @@ test "an agent runs its own checks once, and a spare probe when gossip asks for 
   expect helper.due_probes(three_agents()) == [1]
 }
 
-test "it asks nothing of an agent that it hasn't heard from" {
+test "it waits to hear from the owner of a telling probe, and then does without" {
   var alarmed = agent(0)
   alarmed.record(0, false)
   alarmed.receive(agent(2).ledger)
   alarmed.plan(three_agents(), 0)
+  expect alarmed.ledger.statuses == [:failed, :unasked, :unasked, :unasked]
+
+  alarmed.plan(three_agents(), patience)
   expect alarmed.ledger.statuses == [:failed, :unasked, :unasked, :requested]
 }
 

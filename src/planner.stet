@@ -6,7 +6,7 @@ import ./topology { LinkId, Probe, ProbeId }
 // Whether an agent can hope for a probe's report.
 pub type Prospect =
   | available  // It hasn't been asked for, and its owner seems to be answering.
-  | awaited    // It has been asked for, and isn't overdue.
+  | awaited    // Its report, or first word from its owner, is expected and isn't overdue.
   | out_of_reach
   | reported
 
