@@ -8,17 +8,9 @@ Round 1
   Diagnosis by albany, boston, camden, denver, eugene
     Reports: 2 passed, 51 failed, 0 never arrived
     Broken: pop1~pop2
-      Explains 51 failures: albany-web, albany-mail, albany-dns, albany-files, albany-wiki,
-          albany-crm, albany-chat, albany-vpn, albany-git, albany-backup, boston-web, boston-mail,
-          boston-dns, boston-files, boston-wiki, boston-crm, boston-chat, boston-vpn, boston-git,
-          boston-backup, camden-web, camden-mail, camden-dns, camden-files, camden-wiki, camden-crm,
-          camden-chat, camden-vpn, camden-git, camden-backup, denver-web, denver-mail, denver-dns,
-          denver-files, denver-wiki, denver-crm, denver-chat, denver-vpn, denver-git, denver-backup,
-          eugene-web, eugene-mail, eugene-dns, eugene-files, eugene-wiki, eugene-crm, eugene-chat,
-          eugene-vpn, eugene-git, eugene-backup, denver-pop2
+      Explains 51 failures: albany-web, albany-mail, albany-dns, albany-files and 47 more
     Not cleared, but not needed to explain a failure: camden~east, eugene~west, pop2~pop3,
-        pop3~edge, edge~spine, spine~rack1, spine~rack2, rack1~web, rack1~mail, rack1~dns,
-        rack1~files, rack1~wiki, rack2~crm, rack2~chat, rack2~vpn, rack2~git, rack2~backup
+        pop3~edge and 13 more
 
 Round 2
   What happened
@@ -34,14 +26,7 @@ Round 2
       Other suspects: camden~east, eugene~west, edge~spine, spine~rack1, spine~rack2, rack1~web,
           rack1~mail, rack1~dns, rack1~files, rack1~wiki, rack2~crm, rack2~chat, rack2~vpn,
           rack2~git, rack2~backup
-      Explains 52 failures: albany-web, albany-mail, albany-dns, albany-files, albany-wiki,
-          albany-crm, albany-chat, albany-vpn, albany-git, albany-backup, boston-web, boston-mail,
-          boston-dns, boston-files, boston-wiki, boston-crm, boston-chat, boston-vpn, boston-git,
-          boston-backup, camden-web, camden-mail, camden-dns, camden-files, camden-wiki, camden-crm,
-          camden-chat, camden-vpn, camden-git, camden-backup, denver-web, denver-mail, denver-dns,
-          denver-files, denver-wiki, denver-crm, denver-chat, denver-vpn, denver-git, denver-backup,
-          eugene-web, eugene-mail, eugene-dns, eugene-files, eugene-wiki, eugene-crm, eugene-chat,
-          eugene-vpn, eugene-git, eugene-backup, camden-edge, eugene-spine
+      Explains 52 failures: albany-web, albany-mail, albany-dns, albany-files and 48 more
       No available probe can tell apart: pop2~pop3, pop3~edge
       No available probe can narrow this down.
     Not cleared, but not needed to explain a failure: boston~east
@@ -54,24 +39,17 @@ Round 3
     Tick 17: boston ran boston-pop1 on request, and it passed
     Tick 18: eugene ran eugene-spine on request, and it failed
     Gossip: 1440 sent, 358 lost, 19 from an earlier round ignored
-  Diagnosis by albany, boston, camden, eugene
+  Partial diagnosis by albany, boston, camden, eugene
     Reports: 2 passed, 42 failed, 10 never arrived
     Likely broken: pop1~pop2 or pop2~pop3 or pop3~edge
       Other suspects: camden~east, eugene~west, edge~spine, spine~rack1, spine~rack2, rack1~web,
           rack1~mail, rack1~dns, rack1~files, rack1~wiki, rack2~crm, rack2~chat, rack2~vpn,
           rack2~git, rack2~backup
-      Explains 42 failures: albany-web, albany-mail, albany-dns, albany-files, albany-wiki,
-          albany-crm, albany-chat, albany-vpn, albany-git, albany-backup, boston-web, boston-mail,
-          boston-dns, boston-files, boston-wiki, boston-crm, boston-chat, boston-vpn, boston-git,
-          boston-backup, camden-web, camden-mail, camden-dns, camden-files, camden-wiki, camden-crm,
-          camden-chat, camden-vpn, camden-git, camden-backup, eugene-web, eugene-mail, eugene-dns,
-          eugene-files, eugene-wiki, eugene-crm, eugene-chat, eugene-vpn, eugene-git, eugene-backup,
-          camden-edge, eugene-spine
+      Explains 42 failures: albany-web, albany-mail, albany-dns, albany-files and 38 more
       No available probe can tell apart: pop1~pop2, pop2~pop3, pop3~edge
       No available probe can narrow this down.
       Could narrow it down, but out of reach: denver-pop2
-    Never arrived, so not counted: denver-web, denver-mail, denver-dns, denver-files,
-        denver-wiki, denver-crm, denver-chat, denver-vpn, denver-git, denver-backup
+    Never arrived, so not counted: denver-web, denver-mail, denver-dns, denver-files and 6 more
   Stopped, so no diagnosis: denver
 
 Round 4
@@ -80,34 +58,20 @@ Round 4
     Routine checks: 37 passed, 14 failed
     Tick 16: eugene ran eugene-spine on request, and it failed
     Gossip: 1800 sent, 720 lost, 12 from an earlier round ignored
-  Diagnosis by albany, boston, camden, denver
+  Partial diagnosis by albany, boston, camden, denver
     Reports: 37 passed, 4 failed, 10 never arrived
     Broken: rack1~mail
       Explains 4 failures: albany-mail, boston-mail, camden-mail, denver-mail
-    Never arrived, so not counted: eugene-web, eugene-mail, eugene-dns, eugene-files,
-        eugene-wiki, eugene-crm, eugene-chat, eugene-vpn, eugene-git, eugene-backup
-  Diagnosis by eugene
+    Never arrived, so not counted: eugene-web, eugene-mail, eugene-dns, eugene-files and 6 more
+  Partial diagnosis by eugene
     Reports: 0 passed, 11 failed, 41 never arrived
     Broken: at least one of eugene~west, west~core, core~pop1, pop1~pop2, pop2~pop3, pop3~edge,
         edge~spine
-      Explains 11 failures: eugene-web, eugene-mail, eugene-dns, eugene-files, eugene-wiki,
-          eugene-crm, eugene-chat, eugene-vpn, eugene-git, eugene-backup, eugene-spine
+      Explains 11 failures: eugene-web, eugene-mail, eugene-dns, eugene-files and 7 more
       No available probe can tell apart: eugene~west, west~core, core~pop1, pop1~pop2,
           pop2~pop3, pop3~edge, edge~spine
-      Could narrow it down, but out of reach: albany-web, albany-mail, albany-dns, albany-files,
-          albany-wiki, albany-crm, albany-chat, albany-vpn, albany-git, albany-backup, boston-web,
-          boston-mail, boston-dns, boston-files, boston-wiki, boston-crm, boston-chat, boston-vpn,
-          boston-git, boston-backup, camden-web, camden-mail, camden-dns, camden-files, camden-wiki,
-          camden-crm, camden-chat, camden-vpn, camden-git, camden-backup, denver-web, denver-mail,
-          denver-dns, denver-files, denver-wiki, denver-crm, denver-chat, denver-vpn, denver-git,
-          denver-backup, albany-denver, boston-pop1, denver-pop2, camden-edge
+      Could narrow it down, but out of reach: albany-web, albany-mail, albany-dns, albany-files
+          and 40 more
     Not cleared, but not needed to explain a failure: spine~rack1, spine~rack2, rack1~web,
-        rack1~mail, rack1~dns, rack1~files, rack1~wiki, rack2~crm, rack2~chat, rack2~vpn, rack2~git,
-        rack2~backup
-    Never arrived, so not counted: albany-web, albany-mail, albany-dns, albany-files,
-        albany-wiki, albany-crm, albany-chat, albany-vpn, albany-git, albany-backup, boston-web,
-        boston-mail, boston-dns, boston-files, boston-wiki, boston-crm, boston-chat, boston-vpn,
-        boston-git, boston-backup, camden-web, camden-mail, camden-dns, camden-files, camden-wiki,
-        camden-crm, camden-chat, camden-vpn, camden-git, camden-backup, denver-web, denver-mail,
-        denver-dns, denver-files, denver-wiki, denver-crm, denver-chat, denver-vpn, denver-git,
-        denver-backup, albany-denver
+        rack1~mail and 8 more
+    Never arrived, so not counted: albany-web, albany-mail, albany-dns, albany-files and 37 more

@@ -27,7 +27,7 @@ Round 3
     Damage: north~router down
     Routine checks: 1 passed, 2 failed
     Gossip: 240 sent, 240 lost, 2 from an earlier round ignored
-  Diagnosis by north
+  Partial diagnosis by north
     Reports: 0 passed, 2 failed, 1 never arrived
     Likely broken: north~router
       Other suspects: south~router, router~switch, switch~firewall, firewall~web
@@ -36,7 +36,7 @@ Round 3
       No available probe can narrow this down.
       Could narrow it down, but out of reach: south-web, south-switch
     Never arrived, so not counted: south-web
-  Diagnosis by south
+  Partial diagnosis by south
     Reports: 1 passed, 0 failed, 2 never arrived
     No failure was reported.
     Never arrived, so not counted: north-web, north-south

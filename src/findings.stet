@@ -3,20 +3,25 @@ import ./diagnosis
 import ./doubts { Doubts }
 import ./faults { Explanation, Fault }
 import ./ledger { Status }
-import ./page { Page }
+import ./page { Detail, Page }
 import ./planner { Prospect }
 import ./topology { ProbeId, Topology }
 
 // The rest are counted, and their links are listed as other suspects.
 const explanations_shown = 5
 
-pub fn describe(topology: Topology, statuses: [Status], prospects: [Prospect]) -> Text {
+pub fn describe(
+  topology: Topology,
+  statuses: [Status],
+  prospects: [Prospect],
+  detail: Detail,
+) -> Text {
   found = diagnosis.diagnose(topology.probes, statuses)
   passed = statuses.count(status => status is :passed)
   failed = statuses.count(status => status is :failed)
   missing = probes_with(:requested, statuses)
 
-  var page = Page()
+  var page = Page(detail)
   page.line(2, "Reports: {passed} passed, {failed} failed, {missing.size} never arrived")
   if failed == 0 { page.line(2, "No failure was reported.") }
 
@@ -24,7 +29,7 @@ pub fn describe(topology: Topology, statuses: [Status], prospects: [Prospect]) -
   for fault in found.faults {
     add_suspects(edit page, topology, fault)
     failures = fault.clues.flat_map(clue => clue.failures)
-    page.list(
+    page.sample(
       3,
       "Explains {failures.size.with_noun("failure", "failures")}",
       topology.probe_names(failures),
@@ -43,12 +48,12 @@ pub fn describe(topology: Topology, statuses: [Status], prospects: [Prospect]) -
     page.list(2, label, topology.probe_names(named.passed))
   }
 
-  page.list(
+  page.sample(
     2,
     "Not cleared, but not needed to explain a failure",
     topology.link_names(found.masked),
   )
-  page.list(2, "Never arrived, so not counted", topology.probe_names(missing))
+  page.sample(2, "Never arrived, so not counted", topology.probe_names(missing))
   page.text
 }
 
@@ -129,6 +134,10 @@ fn add_doubts(
     page.line(3, "No available probe can narrow this down.")
   }
 
-  page.list(3, "Could narrow it down, but out of reach", topology.probe_names(out_of_reach))
-  page.list(3, "Could narrow it down, but the round ended first", topology.probe_names(unfinished))
+  page.sample(3, "Could narrow it down, but out of reach", topology.probe_names(out_of_reach))
+  page.sample(
+    3,
+    "Could narrow it down, but the round ended first",
+    topology.probe_names(unfinished),
+  )
 }

@@ -15,7 +15,7 @@ fn lines_for(results: [(List<LinkId>, Status)], unasked: Prospect = :available) 
     :passed | :failed => :reported
   })
 
-  describe(topology, results.map(result => result.1), prospects)
+  describe(topology, results.map(result => result.1), prospects, :full)
     .lines()
     .map(line => "{line.trim()}")
 }

@@ -1,9 +1,10 @@
-// which-link [FILE] [--seed N] [--ticks N]
+// which-link [FILE] [--seed N] [--ticks N] [--full]
 //
 // Reads a scenario, runs its agents on a simulated network, and prints each round's diagnoses.
 import cli
 import io
 import system
+import ./page { Detail }
 import ./report
 import ./scenario { Scenario }
 import ./simulation { RoundLength, Simulation }
@@ -13,6 +14,7 @@ data Options {
   file: cli.File?,           // the scenario, which is otherwise read from standard input
   seed: Int = 1,             // decides the order of gossip, and which of it is lost or late
   ticks: RoundLength = 120,  // how long each round lasts
+  full: Bool,                // print long lists of names in full
 }
 
 Options is cli.Cli { file as "FILE" }
@@ -29,11 +31,12 @@ fn read_scenario(file: cli.File?) -> Scenario {
 
 fn run(options: Options) {
   given = read_scenario(options.file)
+  detail: Detail = if options.full { :full } else { :brief }
   var simulation = Simulation(given.topology, options.ticks, options.seed)
   io.with_stdout(print => {
     for at, conditions in given.rounds {
       if at > 0 { print("\n") }
-      print(report.describe(given.topology, simulation.run_round(conditions)))
+      print(report.describe(given.topology, simulation.run_round(conditions), detail))
     }
   }) catch e {
     fail Failure.write_failed("the output is incomplete: {e.text()}")

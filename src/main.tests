@@ -30,6 +30,13 @@ test "another seed changes the gossip, but not where the faults are found" with 
   })
 }
 
+test "--full names every failure" with scenarios {
+  with_tool(() => {
+    expect not run_command("fifty").stdout.contains("eugene-backup")
+    expect run_command("fifty --full").stdout.contains("eugene-backup")
+  })
+}
+
 test "a round that's too short says so" with scenarios {
   with_tool(() => {
     expect run_command("office --ticks 2").stdout

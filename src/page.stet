@@ -3,10 +3,12 @@ import unicode/wrapping
 
 const width = 100
 const hanging_indent = 4
+const sample_size = 4
 
-pub type Page { pub readonly text: Text }
+pub type Detail = brief | full
+pub type Page { pub readonly text: Text, detail: Detail }
 
-pub fn Page.new() -> Page { Page { text: "" } }
+pub fn Page.new(detail: Detail) -> Page { Page { text: "", detail } }
 
 pub fn Page.line(edit self, depth: Size, words: Str) {
   indent = depth * 2
@@ -23,12 +25,31 @@ pub fn Page.list(edit self, depth: Size, label: Str, names: [Text]) {
   if not names.is_empty() { @line(depth, "{label}: {names.join(", ")}") }
 }
 
+// A list that a brief page may cut short, since fifty names would bury the diagnosis.
+pub fn Page.sample(edit self, depth: Size, label: Str, names: [Text]) {
+  if @detail is :full or names.size <= sample_size + 1 {
+    @list(depth, label, names)
+  } else {
+    @line(depth, "{label}: {names[..sample_size].join(", ")} and {names.size - sample_size} more")
+  }
+}
+
 // Adds the text of another page.
 pub fn Page.append(edit self, lines: Str) { @text.add(lines) }
 
 test "a long line wraps under a hanging indent, and an empty list is left out" {
-  var page = Page()
+  var page = Page(:brief)
   page.list(1, "Nothing", [])
   page.list(1, "Names", List.filled(3, "x".repeat(40)))
   expect page.text == "  Names: {"x".repeat(40)}, {"x".repeat(40)},\n      {"x".repeat(40)}\n"
+}
+
+test "only a brief page cuts a sample short" {
+  names = List.filled_by(6, at => "{at}")
+  var brief = Page(:brief), full = Page(:full)
+  brief.sample(0, "Five", names[..5])
+  brief.sample(0, "Six", names)
+  full.sample(0, "Six", names)
+  expect brief.text == "Five: 0, 1, 2, 3, 4\nSix: 0, 1, 2, 3 and 2 more\n"
+  expect full.text == "Six: 0, 1, 2, 3, 4, 5\n"
 }

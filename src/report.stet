@@ -1,24 +1,36 @@
 // Describes a round: what really happened, and then what each agent made of it.
 import ./damage { Conditions, Outage }
 import ./findings
-import ./page { Page }
+import ./page { Detail, Page }
 import ./simulation { Record, Round }
 import ./topology { Topology }
 
-pub fn describe(topology: Topology, round: Round) -> Text {
-  var page = Page()
+pub fn describe(topology: Topology, round: Round, detail: Detail) -> Text {
+  var page = Page(detail)
   page.line(0, "Round {round.number}")
   page.line(1, "What happened")
   page.list(2, "Damage", damage_words(topology, round.conditions))
   add_record(edit page, topology, round.record)
 
-  // Agents that have the same to say share one diagnosis.
+  // Agents that have the same to say share one diagnosis. It's partial if they're missing reports,
+  // which might have cleared some of their suspects.
   by_findings = round.running.group_by(agent => {
-    findings.describe(topology, agent.ledger.statuses, agent.prospects(topology, round.last_tick))
+    findings.describe(
+      topology,
+      agent.ledger.statuses,
+      agent.prospects(topology, round.last_tick),
+      detail,
+    )
   })
 
   for text, agents in by_findings {
-    page.line(1, "Diagnosis by {agents.map(agent => topology.agent_name(agent.id)).join(", ")}")
+    title = if agents[0].ledger.statuses.has(:requested) {
+      "Partial diagnosis"
+    } else {
+      "Diagnosis"
+    }
+
+    page.line(1, "{title} by {agents.map(agent => topology.agent_name(agent.id)).join(", ")}")
     page.append(text)
   }
 
