@@ -1,6 +1,7 @@
 // Sorts a round's results into the links that they clear, the clues that they give about broken
 // links, and the results that contradict each other.
 import ./ledger { Status }
+import ./subsets
 import ./topology { LinkId, Probe, ProbeId }
 
 // At least one of the suspects is broken, and any one of them would explain all of the failures.
@@ -90,8 +91,10 @@ pub fn gather(probes: [Probe], statuses: [Status]) -> Evidence {
 
   // A failure that has all of a narrower one's suspects says nothing more about what's broken, so
   // it joins that one's clue. This is what turns fifty failed checks into one clue.
-  var clues = List<Clue>(), contradictions = List<Contradiction>()
+  var clues = List<Clue>(), contradictions = List<Contradiction>(), index = subsets.Index()
   for at, failure in failures {
+    invariant index.sets.size == clues.size
+    invariant every n in 0..clues.size { index.sets[n] == clues[n].suspects }
     invariant every clue in clues { is_true_clue(probes, statuses, clue) }
     invariant every named in contradictions { is_true_contradiction(probes, statuses, named) }
     invariant every done in failures[..at] {
@@ -101,9 +104,10 @@ pub fn gather(probes: [Probe], statuses: [Status]) -> Evidence {
     if failure.suspects.is_empty() {
       passed = witnesses(probes[failure.probe].links, cleared_by)
       contradictions.push(Contradiction { failed: failure.probe, passed })
-    } else if clues.find_where(clue => clue.is_within(failure.suspects)) is some(narrower) {
+    } else if index.find_within(failure.suspects) is some(narrower) {
       clues[narrower].failures.push(failure.probe)
     } else {
+      index.add(failure.suspects)
       clues.push(Clue { suspects: failure.suspects, failures: [failure.probe] })
     }
   }
@@ -184,6 +188,3 @@ fn witnesses(links: [LinkId], cleared_by: Map<LinkId, ProbeId>) -> List<ProbeId>
 
   passed
 }
-
-// If so, a path over these links fails whichever suspect is the broken one.
-pub fn Clue.is_within(self, links: [LinkId]) -> Bool { @suspects.all(link => links.has(link)) }

@@ -1,6 +1,7 @@
 // Chooses the probes to ask for next.
 import ./evidence { Clue }
 import ./faults { Fault }
+import ./subsets
 import ./topology { LinkId, Probe, ProbeId }
 
 // Whether an agent can hope for a probe's report.
@@ -29,15 +30,24 @@ pub fn telling_probes(probes: [Probe], suspects: [LinkId], clues: [Clue]) -> Lis
   }
 
   suspect_set = Set.of(suspects)
+  index = index_clues(clues)
   var telling = List<ProbeId>()
   for id, probe in probes {
-    if probe.links.any(link => suspect_set.has(link))
-        and not clues.any(clue => clue.is_within(probe.links)) {
+    if probe.links.any(link => suspect_set.has(link)) and index.find_within(probe.links) is none {
       telling.push(id)
     }
   }
 
   telling
+}
+
+fn index_clues(clues: [Clue]) -> subsets.Index {
+  claim result.sets.size == clues.size
+  claim every at in 0..clues.size { result.sets[at] == clues[at].suspects }
+
+  var index = subsets.Index()
+  for clue in clues { index.add(clue.suspects) }
+  index
 }
 
 // Returns the most telling probes, best first.
