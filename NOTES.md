@@ -16,3 +16,26 @@
    a link that works: a link that's called broken is broken.
 6. Links are only called impossible to tell apart if no available probe can tell them apart.
 7. An agent only asks for a probe whose result could change what explains the outage.
+
+## Other rules
+- A probe runs at most once in a round, and its owner has the result in the same tick. So a link that
+  changes during a round can cause a contradiction, or get a working link blamed.
+- In each tick, an agent sends all that it knows to three peers, taking them in turn.
+- Gossip between two agents takes one fixed shortest route, and is lost if a link of it is down as
+  it's sent. News only gets around a dead link by way of other agents.
+- An agent waits 15 ticks for a report, or to hear from a peer at all. After that the peer's probes
+  aren't available, until the report or its gossip does arrive.
+- Failures whose suspects overlap make one fault. An agent asks for no probe of a fault while another
+  that could narrow it down is awaited, so a very tangled fault can outlast the round. The diagnosis
+  then says so.
+- The most telling probe is the one nearest to even odds of passing, with each smallest explanation
+  taken to be as likely as any other. Probing goes on while any available probe could tell two
+  explanations apart, even if one of them needs more broken links.
+- A failure that several faults would explain is listed under one of them.
+- The search for the smallest explanations has a fixed budget for each fault. If that runs out, the
+  diagnosis still explains every failure, and says that the search was cut short.
+- At most five explanations of a fault are spelled out, even with `--full`. The rest are counted, and
+  their links are among the other suspects.
+- An agent that's stopped in a round's last tick gives no diagnosis.
+- Two sites can have only one link between them. A name can't have a space, `#`, `~`, `,` or a
+  control character.

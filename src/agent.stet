@@ -18,7 +18,7 @@ pub type Tick = Int where 0 <= it <= max_tick
 const fanout = 3
 
 // How many ticks an agent waits for a report, or for first word of a peer, before it plans without
-// it. Gossip gets to a peer and back in about ten, even among hundreds of agents. A report that
+// it. That's about the time that news takes to cross a hundred agents and come back. A report that
 // comes later is still used.
 const patience = 15
 
