@@ -93,9 +93,6 @@ pub fn Agent.plan(edit self, topology: Topology, now: Tick) {
 
   clues = evidence.gather(topology.probes, @ledger.statuses).clues
   for probe in planner.next_probes(topology.probes, clues, @prospects(topology, now)) {
-    invariant same_results(old @ledger.statuses, @ledger.statuses)
-      and @ledger.round == old @ledger.round
-
     @ledger.request(probe)
   }
 

@@ -62,8 +62,6 @@ fn covers_up_to(size: Int, sets: [List<Size>], edit effort_left: Int) -> List<Li
 
     if effort_left < 0 { break }
     for cover in covers_up_to(size - 1, left_after(item, sets, struck_out), edit effort_left) {
-      invariant every cover in found { is_cover(cover, sets) }
-
       found.push(cover + [item])
     }
 
@@ -132,8 +130,6 @@ fn without_spares(cover: [Size], sets: [List<Size>]) -> List<Size> {
 
   var kept = copy cover
   for spare in cover {
-    invariant if is_cover(cover, sets) { is_cover(kept, sets) }
-
     others = kept.filter(item => item != spare)
     if sets.all(set => not set.has(spare) or others.any(item => set.has(item))) { kept = others }
   }

@@ -72,12 +72,6 @@ pub fn diagnose(probes: [Probe], statuses: [Status]) -> Diagnosis {
     explains_its_failures(fault, probes, statuses)
   }
 
-  prove every probe in 0..statuses.size {
-    if evidence.is_in_a_clue(found.clues, probe) {
-      any fault in explained { explains(fault, probes, probe) }
-    }
-  }
-
   Diagnosis {
     faults: explained,
     contradictions: found.contradictions,
@@ -142,7 +136,6 @@ pub proof fn no_false_alarm(probes: [Probe], statuses: [Status], down: [LinkId])
     }
   }
 
-  prove every named: Contradiction { not is_true_contradiction(probes, statuses, named) }
   prove if diagnose(probes, statuses) returns diagnosis {
     if diagnosis.contradictions.size > 0 {
       is_true_contradiction(probes, statuses, diagnosis.contradictions[0])

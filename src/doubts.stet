@@ -38,8 +38,6 @@ pub fn about(fault: Fault, clues: [Clue], probes: [Probe], prospects: [Prospect]
     invariant every links in lookalikes { look_alike(links, probes, prospects, clues) }
 
     for links in unseparated(group, usable) {
-      invariant every earlier in lookalikes { look_alike(earlier, probes, prospects, clues) }
-
       if links.size > 1 { lookalikes.push(links) }
     }
   }

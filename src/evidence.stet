@@ -95,6 +95,8 @@ pub fn gather(probes: [Probe], statuses: [Status]) -> Evidence {
   for at, failure in failures {
     invariant index.sets.size == clues.size
     invariant every n in 0..clues.size { index.sets[n] == clues[n].suspects }
+
+    // Each failure so far has gone into a true clue or a true contradiction.
     invariant every clue in clues { is_true_clue(probes, statuses, clue) }
     invariant every named in contradictions { is_true_contradiction(probes, statuses, named) }
     invariant every done in failures[..at] {

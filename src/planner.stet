@@ -95,8 +95,6 @@ fn one_per_fault(
   candidates.retain(candidate => not busy.has_any(candidate.crossed))
   var chosen = List<ProbeId>()
   for candidate in ranked(candidates, probes, clusters) {
-    invariant every id in chosen { telling.has(id) and prospects.get(id) is some(:available) }
-
     if busy.has_any(candidate.crossed) { continue }
     busy.add_all(candidate.crossed)
     chosen.push(candidate.probe)

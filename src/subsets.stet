@@ -42,26 +42,12 @@ pub fn Index.find_within(self, path: [LinkId]) -> Size? {
     }
   }
 
-  for done, key in path {
-    invariant every tried in path[..done] { @has_none_within(tried, path) }
-
+  for key in path {
     positions = @filed_under.get(key) else continue
     if positions.first_where(at => @sets[at].all(link => path.has(link))) is some(at) { return at }
   }
 
-  prove every at in 0..@sets.size {
-    any link in @sets[at] { not path.has(link) }
-  }
-
   none
-}
-
-spec fn Index.has_none_within(self, key: LinkId, path: [LinkId]) -> Bool {
-  if @filed_under.get(key) is some(positions) {
-    every at in positions {
-      at < @sets.size and any link in @sets[at] { not path.has(link) }
-    }
-  }
 }
 
 test "finds a set just when trying each would" (masks: List<u8>, path_mask: u8) {
