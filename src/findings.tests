@@ -80,3 +80,14 @@ test "a long list of explanations is counted, and a search that was cut short is
   expect lines_for(ring(199))
     .has("The search was cut short, so there may be more of the same size.")
 }
+
+test "a tangle that's too hard to search still gets an explanation, with a warning" {
+  var tangle = List<(List<LinkId>, Status)>()
+  for one in 0..40 {
+    for other in 0..one { tangle.push(([other, one], :failed)) }
+  }
+
+  lines = lines_for(tangle)
+  expect lines[1].starts_with("Likely broken: ")
+  expect lines.has("The search was cut short, so there may be a smaller explanation.")
+}

@@ -60,6 +60,33 @@ test "a scenario can come from standard input, and its agents can all be stopped
   })
 }
 
+const flapping = """
+  link a b
+  link b c
+  agent a
+  agent c
+  check there a b c
+  check back c b a
+  round
+    down a b until 3
+    stop c until 5
+  round
+  """
+
+test "a link that mends during a round gives a contradiction, which the next round forgets"
+    with scenarios {
+  with_tool(() => {
+    output = run_command("", input: flapping).stdout
+    (first, some(second)) = output.cut_text("Round 2") else panic("there are two rounds")
+    expect first.contains("Damage: a~b down until tick 3, c stopped until tick 5\n")
+    expect first.contains(
+      "Contradiction: there failed, but all its links are on paths that passed: back\n"
+    )
+    expect not first.contains("roken")
+    expect second.contains("Damage: none\n") and second.contains("No failure was reported.\n")
+  })
+}
+
 test "a bad scenario exits with 1, and a bad command line or a missing file with 2" with scenarios {
   with_tool(() => {
     expect run_command("", input: "link a b\nagent c")
