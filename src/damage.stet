@@ -19,9 +19,18 @@ pub data Conditions {
 }
 
 // What's wrong in one tick.
-pub type Damage { troubles: Set<Trouble> }
+pub type Damage { pub readonly troubles: Set<Trouble> }
+
+// Whether the scenario says that this is wrong in this tick.
+pub spec fn Conditions.has(self, trouble: Trouble, now: Int) -> Bool {
+  any outage in @outages {
+    outage.trouble == trouble and outage.from <= now and if outage.until is some(end) { now < end }
+  }
+}
 
 pub fn Conditions.at(self, now: Tick) -> Damage {
+  claim every trouble: Trouble { result.troubles.has(trouble) == @has(trouble, now) }
+
   current =
     @outages.filter(outage => outage.from <= now and not (outage.until is some(end) and end <= now))
   Damage { troubles: Set.of(current.map(outage => outage.trouble)) }

@@ -43,16 +43,7 @@ pub fn Simulation.run_round(edit self, conditions: Conditions) -> Round {
   var agents = List<Agent>(), record = Record {}
   for id in 0..@topology.agents.size { agents.push(Agent(@topology, id, @round, edit @rng)) }
 
-  for now in 0..@length {
-    damage = conditions.at(now)
-    @deliver(edit agents, damage, edit record)
-    for edit agent in agents {
-      if damage.is_stopped(agent.id) { continue }
-      @run_probes(edit agent, now, damage, edit record)
-      agent.plan(@topology, now)
-      @gossip(edit agent, conditions, damage, edit record)
-    }
-  }
+  for now in 0..@length { @run_tick(edit agents, now, conditions, edit record) }
 
   last_tick = @length - 1
   final_damage = conditions.at(last_tick)
@@ -61,7 +52,33 @@ pub fn Simulation.run_round(edit self, conditions: Conditions) -> Round {
   Round { number: @round, last_tick, conditions, record, running: agents, stopped }
 }
 
+fn Simulation.run_tick(
+  edit self,
+  edit agents: [Agent],
+  now: Tick,
+  conditions: Conditions,
+  edit record: Record,
+) {
+  // A stopped agent hears nothing and does nothing.
+  claim every id in 0..agents.size {
+    if conditions.has(:stopped(id), now) { identical(agents[id], (old agents)[id]) }
+  }
+
+  damage = conditions.at(now)
+  @deliver(edit agents, damage, edit record)
+  for id, edit agent in agents {
+    if damage.is_stopped(id) { continue }
+    @run_probes(edit agent, now, damage, edit record)
+    agent.plan(@topology, now)
+    @gossip(edit agent, conditions, damage, edit record)
+  }
+}
+
 fn Simulation.deliver(edit self, edit agents: [Agent], damage: Damage, edit record: Record) {
+  claim every id in 0..agents.size {
+    if damage.is_stopped(id) { identical(agents[id], (old agents)[id]) }
+  }
+
   for message in @network.advance() {
     if damage.is_stopped(message.to) {
       if message.gossip.round == @round { record.lost += 1 }

@@ -45,6 +45,24 @@ test "an agent that wakes late runs its checks then" {
   expect round.running.all(agent => agent.ledger.statuses == [:passed, :passed])
 }
 
+test "an agent that wakes has heard nothing of what was sent while it was stopped" {
+  // The others' last gossip arrives in tick 20, which is the last that a is stopped for.
+  others = "stop b from 20\nstop c from 20"
+  deaf = play(triangle + "round\nstop a until 21\n" + others)[0]
+  expect deaf.running.map(agent => agent.ledger.statuses) == [[Status.passed, :requested]]
+  expect deaf.running[0].ledger.has_heard == [true, false, false]
+
+  just_in_time = play(triangle + "round\nstop a until 20\n" + others)[0]
+  expect just_in_time.running.map(agent => agent.ledger.statuses) == [[Status.passed, :passed]]
+}
+
+test "a stopped agent sends nothing, and the gossip that it misses is counted as lost" {
+  // b and c each send two messages a tick, and the last tick's are still on their way.
+  round = play(triangle + "round\nstop a", length: 10)[0]
+  expect round.record.sent == 40 and round.record.lost == 18
+  expect round.running.all(agent => agent.ledger.has_heard == [false, true, true])
+}
+
 test "a failure that arrives a round late isn't counted" {
   late = play(triangle + "round\ndown a b\ndelay 90\nround\nstop a")[1]
   expect late.record.stale > 0
