@@ -1,5 +1,6 @@
 import ./damage { Outage }
-import ./topology { Link }
+import ./networks { Shape, far_end, random_links, random_topology, touches, with_dead }
+import ./topology { Link, LinkId, SiteId }
 
 // A triangle of agents, and a fourth with no link to them.
 fn triangle() -> Topology {
@@ -40,4 +41,41 @@ test "loss drops its share of the gossip" {
 test "delay spreads gossip out, and loses none" {
   counts = arrivals(0, 1, Conditions { delay: 2 })
   expect counts[..3].all(count => count > 0) and counts[..3].sum() == 100
+}
+
+fn gets_through(topology: Topology, from: AgentId, to: AgentId, down: [LinkId]) -> Bool {
+  var network = Network(topology), rng = random.new(1)
+  message = Message { from, to, gossip: Frozen.of(Ledger(topology, from, 1)) }
+  _ = network.send(message, with_dead(down), with_dead(down).at(0), edit rng)
+  network.advance().size == 1
+}
+
+// The fewest of these links that lead from one site to the other.
+fn hops(from: SiteId, to: SiteId, links: [Link]) -> Int? {
+  var reached = Set.of([from])
+  for count in 0..=links.size {
+    if reached.has(to) { return count }
+    for site in reached.keys() {
+      reached.extend(links.filter(link => touches(link, site)).map(link => far_end(link, site)))
+    }
+  }
+
+  none
+}
+
+test "two agents have one shortest route, and their gossip is lost just when it's cut" (seed: Int) {
+  var rng = random.new(seed)
+  topology = random_topology(each(Shape.all), edit rng)
+  one = rng.below(topology.agents.size)
+  other = rng.below(topology.agents.size)
+  links: List<LinkId> = List.filled_by(topology.links.size, link => link)
+  route = links.filter(link => not gets_through(topology, one, other, [link]))
+  expect route == links.filter(link => not gets_through(topology, other, one, [link]))
+
+  (from, to) = (topology.agents[one], topology.agents[other])
+  expect hops(from, to, route.map(link => topology.links[link])) == route.size
+  expect hops(from, to, topology.links) == route.size
+
+  down = random_links(topology, edit rng)
+  expect gets_through(topology, one, other, down) == not down.any(link => route.has(link))
 }

@@ -1,11 +1,11 @@
-import ./damage { Outage, Trouble }
 import ./diagnosis { diagnose }
 import ./evidence
 import ./faults
-import ./ledger { Status }
+import ./ledger { Ledger, Status }
+import ./networks { Shape, random_chaos, random_links, random_topology, with_dead }
 import ./planner
 import ./scenario
-import ./topology { Link, LinkId, Probe }
+import ./topology { LinkId }
 
 fn play(text: Str, length: RoundLength = 60) -> List<Round> {
   given = scenario.parse(text)
@@ -30,6 +30,14 @@ test "news gets around a dead link by way of a third agent" {
   expect round.record.lost > 0
   expect round.running.map(agent => agent.ledger.statuses)
     == List.filled(3, [Status.failed, :passed])
+}
+
+test "a second uplink carries no gossip that isn't routed over it" {
+  // The route from a to b is the direct link, and no agent on the long way round can pass news on.
+  ring = "link a b\nlink b c\nlink c a\nagent a\nagent b\ncheck ab a b\ncheck around b c a\n"
+  round = play(ring + "round\ndown a b")[0]
+  expect round.running.map(agent => agent.ledger.statuses)
+    == [[Status.failed, :requested], [Status.requested, :passed]]
 }
 
 test "a stopped agent's check is missing, and not failed" {
@@ -69,48 +77,9 @@ test "a failure that arrives a round late isn't counted" {
   expect late.running.all(agent => agent.ledger.statuses[0] == :requested)
 }
 
-const site_count = 10
-
-// A tree of sites, so that there's just one route between any two. Link n leads up from site n + 1.
-// The probes wander at random.
-fn random_topology(edit rng: random.Rng) -> Topology {
-  links = List.filled_by(site_count - 1, at => Link { from: at + 1, to: rng.below(at + 1) })
-  sites: List<Size> = List.filled_by(site_count, site => site)
-  agents = rng.sample(sites, rng.between(1, 6))
-  probes = List.filled_by(16, id => {
-    owner = rng.below(agents.size)
-    var site = agents[owner], path = List<LinkId>()
-    for _ in 0..rng.between(1, 8) {
-      exits = sites[..links.size].filter(link => links[link].from == site or links[link].to == site)
-      link = rng.choice(exits) else panic("the tree is connected")
-      path.push_unique(link)
-      site = if links[link].from == site { links[link].to } else { links[link].from }
-    }
-
-    Probe { name: "p{id}", owner, links: path, is_routine: id < 5 }
-  })
-
-  Topology { sites: sites.map(site => "s{site}"), links, agents, probes }
-}
-
-fn random_chaos(topology: Topology, edit rng: random.Rng) -> Conditions {
-  outages = List.filled_by(rng.below(6), _ => {
-    trouble: Trouble = match rng.below(4) {
-      0 => :stopped(rng.below(topology.agents.size))
-      1 => :blocked(rng.below(topology.probes.size))
-      else => :down(rng.below(topology.links.size))
-    }
-
-    from = if rng.chance(0.6) { 0 } else { rng.below(20) }
-    Outage { trouble, from, until: if rng.chance(0.5) { none } else { from + rng.between(1, 20) } }
-  })
-
-  Conditions { outages, loss: rng.below(80), delay: rng.below(50) }
-}
-
 test "whatever goes wrong, agents only hold results of probes that ran in that round" (seed: Int) {
   var rng = random.new(seed)
-  topology = random_topology(edit rng)
+  topology = random_topology(each(Shape.all), edit rng)
   var simulation = Simulation(topology, 30, seed)
   for _ in 0..3 {
     round = simulation.run_round(random_chaos(topology, edit rng))
@@ -138,23 +107,42 @@ fn piece_of(site: Size, topology: Topology, down: [LinkId]) -> Size {
   }
 }
 
+// By agent, the first agent that it can exchange gossip with, directly or by way of others.
+// network.tests checks the routes that this relies on.
+fn pieces_by_gossip(topology: Topology, down: [LinkId]) -> List<Size> {
+  var network = Network(topology), rng = random.new(1)
+  var pieces: List<Size> = List.filled_by(topology.agents.size, id => id)
+  conditions = with_dead(down)
+  for from in 0..pieces.size {
+    for to in 0..from {
+      message = Message { from, to, gossip: Frozen.of(Ledger(topology, from, 1)) }
+      if not network.send(message, conditions, conditions.at(0), edit rng) { continue }
+      joined = [pieces[from], pieces[to]]
+      pieces =
+        pieces.map(piece => if joined.has(piece) { min(joined[0], joined[1]) } else { piece })
+    }
+  }
+
+  pieces
+}
+
 test "under steady damage, agents in touch agree, finish probing and blame no working link" (
   seed: Int,
 ) {
   var rng = random.new(seed)
-  topology = random_topology(edit rng)
-  down: List<LinkId> = List.filled_by(rng.between(1, 3), _ => rng.below(topology.links.size))
-  conditions = Conditions {
-    outages: down.map(link => Outage { trouble: :down(link) }),
-    loss: 20,
-    delay: 2,
+  shape = each(Shape.all)
+  topology = random_topology(shape, edit rng)
+  down = random_links(topology, edit rng)
+  var simulation = Simulation(topology, 120, seed)
+  round = simulation.run_round(Conditions { ..with_dead(down), loss: 20, delay: 2 })
+  pieces = match shape {
+    :tree => topology.agents.map(site => piece_of(site, topology, down))
+    :one_ring | :mesh => pieces_by_gossip(topology, down)
   }
 
-  var simulation = Simulation(topology, 120, seed)
-  round = simulation.run_round(conditions)
-  pieces = topology.agents.map(site => piece_of(site, topology, down))
-
   for agent in round.running {
+    expect agent.ledger.has_heard == pieces.map(piece => piece == pieces[agent.id])
+
     statuses = agent.ledger.statuses
     for other in round.running {
       if pieces[other.id] == pieces[agent.id] { expect other.ledger.statuses == statuses }
