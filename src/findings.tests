@@ -1,14 +1,20 @@
-import ./topology { Link, LinkId }
-import ./worlds { probes_over }
+import random
+import ./printout { Printout }
+import ./topology { Link, LinkId, Probe }
+import ./worlds { World, is_cut, probes_over }
 
-// Link n is named hub~n, and probe n is named pn. Unasked probes have the given prospect.
-fn lines_for(results: [(List<LinkId>, Status)], unasked: Prospect = :available) -> List<Text> {
-  topology = Topology {
-    sites: List.filled_by(200, site => "{site}") + ["hub"],
-    links: List.filled_by(200, site => Link { from: 200, to: site }),
-    probes: probes_over(results.map(result => result.0)),
+// Link n is named hub~n.
+fn star(probes: [Probe], size: Size) -> Topology {
+  Topology {
+    sites: List.filled_by(size, site => "{site}") + ["hub"],
+    links: List.filled_by(size, site => Link { from: size, to: site }),
+    probes,
   }
+}
 
+// Probe n is named pn. Unasked probes have the given prospect.
+fn lines_for(results: [(List<LinkId>, Status)], unasked: Prospect = :available) -> List<Text> {
+  topology = star(probes_over(results.map(result => result.0)), 200)
   prospects = results.map(result => match result.1 {
     :unasked => unasked
     :requested => :out_of_reach
@@ -35,6 +41,28 @@ test "a broken link, a link behind it and a contradiction" {
     "Explains 2 failures: p0, p1",
     "Contradiction: p2 failed, but all its links are on paths that passed: p3",
     "Not cleared, but not needed to explain a failure: hub~1",
+  ]
+}
+
+test "every fault and every contradiction is printed, however many there are" {
+  broken: List<(List<LinkId>, Status)> = List.filled_by(60, link => ([link], :failed))
+  blocked: List<(List<LinkId>, Status)> = List.filled(60, ([99], :failed))
+  lines = lines_for(broken + blocked + [([99], :passed)])
+  expect lines[1..121]
+    == List.filled_by(60, n => n).flat_map(n => ["Broken: hub~{n}", "Explains 1 failure: p{n}"])
+  expect lines[121..] == List.filled_by(
+    60,
+    n => "Contradiction: p{60 + n} failed, but all its links are on paths that passed: p120",
+  )
+}
+
+test "a probe that another fault would fail anyway tells no links apart" {
+  expect lines_for([([0, 1], :failed), ([5], :failed), ([1, 5], :unasked)])[1..] == [
+    "Broken: hub~5",
+    "Explains 1 failure: p1",
+    "Broken: at least one of hub~0, hub~1",
+    "Explains 1 failure: p0",
+    "No available probe can tell apart: hub~0, hub~1",
   ]
 }
 
@@ -90,4 +118,91 @@ test "a tangle that's too hard to search still gets an explanation, with a warni
   lines = lines_for(tangle)
   expect lines[1].starts_with("Likely broken: ")
   expect lines.has("The search was cut short, so there may be a smaller explanation.")
+}
+
+// Each probe that has no report gets a prospect at random.
+fn printed_for(world: World, seed: Int) -> (Printout, List<Prospect>) {
+  var rng = random.new(~seed)
+  prospects = world.statuses.map(status => if status is :passed | :failed {
+    Prospect.reported
+  } else {
+    [Prospect.available, :awaited, :out_of_reach, :out_of_reach][rng.below(4)]
+  })
+
+  topology = star(world.probes, 8)
+  (Printout(describe(topology, world.statuses, prospects, :full), topology), prospects)
+}
+
+test "the words account for each report once, and blame no link on a path that passed" (seed: Int) {
+  world = World(seed)
+  printed = printed_for(world, seed).0
+  (passed, failed) = (world.ids_that(:passed), world.ids_that(:failed))
+  expect printed.missing == world.ids_that(:requested)
+  expect printed.reports
+    == "{passed.size} passed, {failed.size} failed, {printed.missing.size} never arrived"
+  expect printed.has_no_failure == failed.is_empty()
+
+  explained = printed.faults.flat_map(fault => fault.failures)
+  expect (explained + printed.contradictions.map(named => named.0)).sorted() == failed
+  for (probe, witnesses) in printed.contradictions {
+    expect witnesses.all(witness => passed.has(witness))
+    expect world.probes[probe].links.all(link => witnesses.any(id => is_cut(world.probes[id], [
+      link,
+    ])))
+  }
+
+  suspects = printed.faults.flat_map(fault => fault.suspects())
+  expect suspects.sorted() == Set.of(world.minimal_explanations().join([])).keys().sorted()
+  expect (suspects + printed.masked).sorted()
+    == world.uncleared().filter(link => failed.any(id => is_cut(world.probes[id], [link])))
+
+  for fault in printed.faults {
+    for explanation in fault.explanations {
+      expect fault.failures.all(id => {
+        explanation.any(links => links.all(link => is_cut(world.probes[id], [link])))
+      })
+    }
+
+    if fault.is_certain {
+      expect world.all_explanations().all(down => down.any(link => fault.suspects().has(link)))
+    }
+  }
+}
+
+// Whichever links are broken, `other` could be broken in place of `one`, and these probes would
+// give the same results.
+fn can_stand_in(other: LinkId, one: LinkId, possible: [List<LinkId>], probes: [Probe]) -> Bool {
+  possible.filter(down => down.has(one)).all(down => {
+    swapped = down.map(link => if link == one { other } else { link })
+    probes.all(probe => is_cut(probe, down) == is_cut(probe, swapped))
+  })
+}
+
+test "the words list just the lookalikes, and just the probes that could still help" (seed: Int) {
+  world = World(seed)
+  (printed, prospects) = printed_for(world, seed)
+  possible = world.all_explanations()
+  ids: List<ProbeId> = List.filled_by(prospects.size, id => id)
+  visible = ids.filter(id => prospects[id] is not :out_of_reach).map(id => world.probes[id])
+
+  for fault in printed.faults {
+    suspects = fault.suspects()
+    for one in suspects {
+      alike = suspects.filter(other => {
+        can_stand_in(other, one, possible, visible) and can_stand_in(one, other, possible, visible)
+      })
+
+      expect fault.lookalikes.filter(links => links.has(one))
+        == if alike.size > 1 { [alike] } else { [] }
+    }
+
+    helpful = ids.filter(id => {
+      is_cut(world.probes[id], suspects)
+        and possible.any(down => not is_cut(world.probes[id], down))
+    })
+
+    expect fault.out_of_reach == helpful.filter(id => prospects[id] is :out_of_reach)
+    expect fault.unfinished == helpful.filter(id => prospects[id] is not :out_of_reach)
+    expect fault.cannot_narrow == (fault.unfinished.is_empty() and not fault.is_certain)
+  }
 }

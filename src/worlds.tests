@@ -1,7 +1,7 @@
 // Helpers for tests: small worlds, and a slow model that tries every set of broken links in them.
 import random
 import ./ledger { Status }
-import ./topology { LinkId, Probe }
+import ./topology { LinkId, Probe, ProbeId }
 
 const link_count = 8
 
@@ -35,22 +35,39 @@ pub fn World.new(seed: Int) -> World {
 
 pub fn is_cut(probe: Probe, down: [LinkId]) -> Bool { probe.links.any(link => down.has(link)) }
 
-fn World.probes_that(self, status: Status) -> List<Probe> {
-  List
-    .filled_by(@probes.size, id => id)
-    .filter(id => @statuses[id] == status)
-    .map(id => @probes[id])
+pub fn World.ids_that(self, status: Status) -> List<ProbeId> {
+  ids: List<ProbeId> = List.filled_by(@probes.size, id => id)
+  ids.filter(id => @statuses[id] == status)
 }
 
-// Every set of links that cuts no passed probe, cuts every failed one that any such set could, and
-// has no link to spare.
-pub fn World.minimal_explanations(self) -> List<List<LinkId>> {
+fn World.probes_that(self, status: Status) -> List<Probe> {
+  @ids_that(status).map(id => @probes[id])
+}
+
+pub fn World.uncleared(self) -> List<LinkId> {
   passed = @probes_that(:passed)
-  uncleared = all_links().filter(link => not passed.any(probe => probe.links.has(link)))
-  failed = @probes_that(:failed).filter(probe => is_cut(probe, uncleared))
+  all_links().filter(link => not passed.any(probe => probe.links.has(link)))
+}
+
+// The failed probes that aren't contradicted.
+fn World.to_explain(self) -> List<Probe> {
+  uncleared = @uncleared()
+  @probes_that(:failed).filter(probe => is_cut(probe, uncleared))
+}
+
+// Every set of links that cuts no passed probe, and cuts every failed one that any such set could.
+pub fn World.all_explanations(self) -> List<List<LinkId>> {
+  uncleared = @uncleared()
+  failed = @to_explain()
   List
     .filled_by(1 << link_count, mask => all_links().filter(link => ((mask >> link) & 1) == 1))
     .filter(down => down.all(link => uncleared.has(link)) and cuts_all(failed, down))
+}
+
+// Those that have no link to spare.
+pub fn World.minimal_explanations(self) -> List<List<LinkId>> {
+  failed = @to_explain()
+  @all_explanations()
     .filter(down => down.all(spare => not cuts_all(failed, down.filter(link => link != spare))))
 }
 
