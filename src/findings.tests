@@ -1,6 +1,6 @@
 import random
 import ./printout { Printout }
-import ./topology { Link, LinkId, Probe }
+import ./topology { Link, Probe, ProbeId }
 import ./worlds { World, is_cut, probes_over }
 
 // Link n is named hub~n.
