@@ -62,6 +62,8 @@ pub fn diagnose(probes: [Probe], statuses: [Status]) -> Diagnosis {
     }
   }
 
+  claim every fault in result.faults { is_explained(fault) }
+
   found = evidence.gather(probes, statuses)
   explained = explain_all(found.clues)
   prove every fault in explained {
@@ -110,7 +112,7 @@ fn masked_links(probes: [Probe], found: evidence.Evidence) -> List<LinkId> {
 }
 
 // Whether these are the results that probes would give if just the links in `down` were down.
-spec fn are_faithful(probes: [Probe], statuses: [Status], down: [LinkId]) -> Bool {
+pub spec fn are_faithful(probes: [Probe], statuses: [Status], down: [LinkId]) -> Bool {
   statuses.size == probes.size and every probe in 0..probes.size {
     is_cut = any link in probes[probe].links { down.has(link) }
     (if statuses[probe] is :passed { not is_cut }) and (if statuses[probe] is :failed { is_cut })

@@ -35,6 +35,18 @@ pub spec fn is_on_passed_path(probes: [Probe], statuses: [Status], link: LinkId)
   any probe in 0..probes.size { has_passed(statuses, probe) and crosses(probes, probe, link) }
 }
 
+// Some probe failed that can only have failed at one of these links. So one of them is broken, and
+// a probe over all of them is bound to fail.
+pub spec fn holds_a_break(probes: [Probe], statuses: [Status], links: [LinkId]) -> Bool {
+  any probe in 0..probes.size {
+    has_failed(statuses, probe)
+      and (any link in probes[probe].links { not is_on_passed_path(probes, statuses, link) })
+      and every link in probes[probe].links {
+        links.has(link) or is_on_passed_path(probes, statuses, link)
+      }
+  }
+}
+
 pub spec fn is_true_clue(probes: [Probe], statuses: [Status], clue: Clue) -> Bool {
   clue.suspects.size > 0
     and clue.failures.size > 0

@@ -3,9 +3,10 @@
 import ./covers
 import ./diagnosis
 import ./doubts
-import ./evidence { Clue, Contradiction }
-import ./faults { Fault }
+import ./evidence { Clue, Contradiction, is_true_clue }
+import ./faults { Fault, is_explained }
 import ./ledger { Status }
+import ./meaning
 import ./planner { Prospect }
 import ./topology { LinkId, Probe, ProbeId }
 
@@ -14,9 +15,12 @@ const explanations_shown = 5
 
 pub data Tally { passed: Size, failed: Size, missing: Size }
 
+// An explanation, in which one link of every list is broken.
+pub type Bet = List<List<LinkId>>
+
 // The smallest explanations of a fault. They're only a good bet.
 pub data Bets {
-  shown: List<List<List<LinkId>>>,  // In each, one link of every list is broken.
+  shown: List<Bet>,
   hidden: Size,
   quality: covers.Quality,
   other_suspects: List<LinkId>,
@@ -46,6 +50,18 @@ pub type Statement =
 
 pub fn list(probes: [Probe], statuses: [Status], prospects: [Prospect]) -> List<Statement> {
   require statuses.size == probes.size, prospects.size == probes.size
+  claim every statement in result { meaning.is_true(statement, probes, statuses) }
+
+  // Every failed path is explained, or is named with the results that contradict it.
+  claim every id in 0..statuses.size {
+    if statuses[id] is :failed {
+      any statement in result { meaning.accounts_for(statement, id) }
+    }
+  }
+
+  // The reports are always counted, and those that never arrived are named.
+  claim any statement in result { statement is :reports(_) }
+  claim any statement in result { statement is :never_arrived(_) }
 
   found = diagnosis.diagnose(probes, statuses)
   missing = probes_with(:requested, statuses)
@@ -55,12 +71,19 @@ pub fn list(probes: [Probe], statuses: [Status], prospects: [Prospect]) -> List<
     missing: missing.size,
   }
 
+  clues = found.faults.flat_map(fault => fault.clues)
   var said: List<Statement> = [:reports(tally)]
   if tally.failed == 0 { said.push(:no_failure) }
+  for at, fault in found.faults {
+    invariant every done in found.faults[..at] {
+      every clue in done.clues {
+        every id in clue.failures {
+          any statement in said { meaning.accounts_for(statement, id) }
+        }
+      }
+    }
 
-  clues = found.faults.flat_map(fault => fault.clues)
-  for fault in found.faults {
-    said.push(:fault(account_of(fault, clues, probes, prospects)))
+    said.push(:fault(account_of(fault, clues, probes, statuses, prospects)))
   }
 
   for named in found.contradictions { said.push(:contradiction(named)) }
@@ -70,6 +93,9 @@ pub fn list(probes: [Probe], statuses: [Status], prospects: [Prospect]) -> List<
 }
 
 fn probes_with(wanted: Status, statuses: [Status]) -> List<ProbeId> {
+  claim result.size == statuses.count(status => status == wanted)
+  claim every id in 0..statuses.size { result.has(id) == (statuses[id] == wanted) }
+
   var probes = List<ProbeId>()
   for probe, status in statuses {
     if status == wanted { probes.push(probe) }
@@ -78,11 +104,32 @@ fn probes_with(wanted: Status, statuses: [Status]) -> List<ProbeId> {
   probes
 }
 
-fn account_of(fault: Fault, clues: [Clue], probes: [Probe], prospects: [Prospect]) -> Account {
+fn account_of(
+  fault: Fault,
+  clues: [Clue],
+  probes: [Probe],
+  statuses: [Status],
+  prospects: [Prospect],
+) -> Account {
+  proved require is_explained(fault),
+    every clue in fault.clues { is_true_clue(probes, statuses, clue) }
+  claim meaning.is_fair(result.verdict, probes, statuses)
+  claim meaning.explains_its_failures(result, probes, statuses)
+  claim every clue in fault.clues {
+    every id in clue.failures { result.failures.has(id) }
+  }
+
+  verdict = verdict_on(fault)
+  prove every clue in fault.clues {
+    every id in clue.failures { meaning.would_fail(verdict, probes, id) }
+  } by {
+    explains_clue(verdict, clue, fault.clues, probes, statuses)
+  }
+
   open = doubts.about(fault, clues, probes, prospects)
   unfinished = open.untried.filter(probe => prospects[probe] is not :out_of_reach)
   Account {
-    verdict: verdict_on(fault),
+    verdict,
     failures: fault.clues.flat_map(clue => clue.failures),
     lookalikes: open.lookalikes,
     cannot_narrow: unfinished.is_empty() and fault.clues.size > 1,
@@ -92,16 +139,102 @@ fn account_of(fault: Fault, clues: [Clue], probes: [Probe], prospects: [Prospect
 }
 
 fn verdict_on(fault: Fault) -> Verdict {
+  proved require is_explained(fault)
+
+  // It names the fault's suspects, and no others.
+  claim every link: LinkId {
+    meaning.names(result, link) == any clue in fault.clues { clue.suspects.has(link) }
+  }
+
+  claim covers_each(result, fault.clues)
+
   if fault.certain_link() is some(link) { return :broken(link) }
   if fault.clues is [clue] { return :at_least_one(clue.suspects) }
 
-  shown = fault.explanations.first_items(explanations_shown)
-    .map(explanation => explanation.map(group => fault.groups[group]))
-  named = Set.of(shown.flat_map(explanation => explanation.flat_map(group => group)))
+  shown = first_explanations(fault)
   :likely(Bets {
     shown,
     hidden: fault.explanations.size - shown.size,
     quality: fault.quality,
-    other_suspects: faults.suspects_of(fault.clues).filter(link => not named.has(link)),
+    other_suspects: left_out(faults.suspects_of(fault.clues), shown),
   })
+}
+
+// Whichever of the links that it offers are the broken ones, every clue has one of them.
+spec fn covers_each(verdict: Verdict, clues: [Clue]) -> Bool {
+  match verdict {
+    :broken(link) => every clue in clues { clue.suspects == [link] }
+    :at_least_one(links) => every clue in clues { clue.suspects == links }
+    :likely(bets) => offers_only_explanations(bets.shown, clues)
+  }
+}
+
+proof fn explains_clue(
+  verdict: Verdict,
+  clue: Clue,
+  clues: [Clue],
+  probes: [Probe],
+  statuses: [Status],
+) {
+  require covers_each(verdict, clues), clues.has(clue), is_true_clue(probes, statuses, clue)
+  claim every id in clue.failures { meaning.would_fail(verdict, probes, id) }
+}
+
+spec fn offers_only_explanations(shown: [Bet], clues: [Clue]) -> Bool {
+  shown.size > 0 and every bet in shown {
+    every clue in clues {
+      any links in bet {
+        links.size > 0 and every link in links { clue.suspects.has(link) }
+      }
+    }
+  }
+}
+
+fn first_explanations(fault: Fault) -> List<Bet> {
+  proved require is_explained(fault)
+  claim offers_only_explanations(result, fault.clues)
+  claim every bet in result {
+    every links in bet { fault.groups.has(links) }
+  }
+
+  fault.explanations.first_items(explanations_shown)
+    .map(explanation => explanation.map(group => fault.groups[group]))
+}
+
+fn left_out(suspects: [LinkId], shown: [Bet]) -> List<LinkId> {
+  claim every link in result { suspects.has(link) }
+  claim every link in suspects {
+    result.has(link) or any bet in shown {
+      any links in bet { links.has(link) }
+    }
+  }
+
+  named = Set.of(shown.flat_map(bet => bet.flat_map(links => links)))
+  suspects.filter(link => not named.has(link))
+}
+
+// The harm to rule out: however many reports are missing, nobody is sent to mend a working link,
+// or told to distrust good results.
+pub proof fn no_false_alarm(
+  probes: [Probe],
+  statuses: [Status],
+  prospects: [Prospect],
+  down: [LinkId],
+) {
+  require diagnosis.are_faithful(probes, statuses, down), prospects.size == probes.size
+  claim if list(probes, statuses, prospects) returns said {
+    every statement in said { not is_false_alarm(statement, down) }
+  }
+}
+
+spec fn is_false_alarm(statement: Statement, down: [LinkId]) -> Bool {
+  match statement {
+    :contradiction(_) => true
+    :fault(account) => match account.verdict {
+      :broken(link) => not down.has(link)
+      :at_least_one(links) => every link in links { not down.has(link) }
+      :likely(_) => false
+    }
+    else => false
+  }
 }

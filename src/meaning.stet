@@ -1,0 +1,78 @@
+// What it takes for each statement of a diagnosis to be true. It's all in terms of the paths and
+// the reports, and not of the clues, so that a slip in working out or passing on the clues can't
+// hide.
+import ./evidence { crosses, has_failed, holds_a_break, is_on_passed_path, is_true_contradiction }
+import ./ledger { Status }
+import ./statements { Account, Statement, Verdict }
+import ./topology { LinkId, Probe }
+
+pub spec fn is_true(statement: Statement, probes: [Probe], statuses: [Status]) -> Bool {
+  match statement {
+    :reports(tally) => tally.passed == statuses.count(status => status is :passed)
+      and tally.failed == statuses.count(status => status is :failed)
+      and tally.missing == statuses.count(status => status is :requested)
+    :no_failure => every status in statuses { status is not :failed }
+    :fault(account) => is_fair(account.verdict, probes, statuses)
+      and explains_its_failures(account, probes, statuses)
+    :contradiction(named) => is_true_contradiction(probes, statuses, named)
+    :masked(links) => every link in links { not is_on_passed_path(probes, statuses, link) }
+    :never_arrived(missing) => every id in 0..statuses.size {
+      missing.has(id) == (statuses[id] is :requested)
+    }
+  }
+}
+
+pub spec fn names(verdict: Verdict, link: LinkId) -> Bool {
+  match verdict {
+    :broken(blamed) => link == blamed
+    :at_least_one(links) => links.has(link)
+    :likely(bets) => bets.other_suspects.has(link) or any explanation in bets.shown {
+      any links in explanation { links.has(link) }
+    }
+  }
+}
+
+// It only names links that are on a failed path and on none that passed, and it only says "Broken"
+// of what follows from the reports.
+pub spec fn is_fair(verdict: Verdict, probes: [Probe], statuses: [Status]) -> Bool {
+  (every link: LinkId {
+    if names(verdict, link) {
+      not is_on_passed_path(probes, statuses, link)
+        and any id in 0..probes.size { has_failed(statuses, id) and crosses(probes, id, link) }
+    }
+  })
+    and match verdict {
+      :broken(link) => holds_a_break(probes, statuses, [link])
+      :at_least_one(links) => holds_a_break(probes, statuses, links)
+      :likely(_) => true
+    }
+}
+
+pub spec fn explains_its_failures(account: Account, probes: [Probe], statuses: [Status]) -> Bool {
+  every id in account.failures {
+    has_failed(statuses, id) and would_fail(account.verdict, probes, id)
+  }
+}
+
+// Whichever explanation is the true one, and whichever of its links, the probe was bound to fail.
+pub spec fn would_fail(verdict: Verdict, probes: [Probe], id: Int) -> Bool {
+  match verdict {
+    :broken(link) => crosses(probes, id, link)
+    :at_least_one(links) => crosses_all(probes, id, links)
+    :likely(bets) => bets.shown.size > 0 and every explanation in bets.shown {
+      any links in explanation { crosses_all(probes, id, links) }
+    }
+  }
+}
+
+spec fn crosses_all(probes: [Probe], id: Int, links: [LinkId]) -> Bool {
+  links.size > 0 and every link in links { crosses(probes, id, link) }
+}
+
+pub spec fn accounts_for(statement: Statement, id: Int) -> Bool {
+  match statement {
+    :fault(account) => any failure in account.failures { failure == id }
+    :contradiction(named) => named.failed == id
+    else => false
+  }
+}
