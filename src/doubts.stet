@@ -1,5 +1,5 @@
 // What a diagnosis leaves open, and whether any probe could still settle it.
-import ./evidence { Clue }
+import ./evidence { Clue, holds_a_clue }
 import ./faults { Fault }
 import ./planner { Prospect }
 import ./topology { LinkId, Probe, ProbeId }
@@ -30,6 +30,19 @@ spec fn look_alike(links: [LinkId], probes: [Probe], prospects: [Prospect], clue
 pub fn about(fault: Fault, clues: [Clue], probes: [Probe], prospects: [Prospect]) -> Doubts {
   require prospects.size == probes.size
   claim every links in result.lookalikes { look_alike(links, probes, prospects, clues) }
+  claim every links in result.lookalikes {
+    every link in links {
+      any group in fault.groups { group.has(link) }
+    }
+  }
+
+  claim every id in result.untried { id < probes.size }
+  claim every id in 0..probes.size {
+    result.untried.has(id)
+      == ((any link in probes[id].links {
+        any group in fault.groups { group.has(link) }
+      }) and not holds_a_clue(clues, probes[id].links))
+  }
 
   untried = planner.telling_probes(probes, fault.groups.flat_map(group => group), clues)
   usable = untried.filter(id => prospects[id] is :available | :awaited).map(id => probes[id])

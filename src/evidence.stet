@@ -79,6 +79,32 @@ pub spec fn is_in_a_clue(clues: [Clue], probe: Int) -> Bool {
   }
 }
 
+// The clues say all that the failures do about which links are broken, and no more.
+pub spec fn say_it_all(clues: [Clue], probes: [Probe], statuses: [Status]) -> Bool {
+  (every clue in clues { is_true_clue(probes, statuses, clue) }) and every probe in 0..probes.size {
+    if has_failed(statuses, probe) {
+      is_in_a_clue(clues, probe)
+        or every link in probes[probe].links { is_on_passed_path(probes, statuses, link) }
+    }
+  }
+}
+
+pub spec fn holds_a_clue(clues: [Clue], links: [LinkId]) -> Bool {
+  any clue in clues {
+    every link in clue.suspects { links.has(link) }
+  }
+}
+
+pub proof fn clues_find_every_break(
+  clues: [Clue],
+  probes: [Probe],
+  statuses: [Status],
+  links: [LinkId],
+) {
+  require say_it_all(clues, probes, statuses)
+  claim holds_a_clue(clues, links) == holds_a_break(probes, statuses, links)
+}
+
 pub fn gather(probes: [Probe], statuses: [Status]) -> Evidence {
   require statuses.size == probes.size
   claim every clue in result.clues { is_true_clue(probes, statuses, clue) }

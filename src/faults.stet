@@ -51,6 +51,11 @@ pub spec fn is_explained(fault: Fault) -> Bool {
         any clue in fault.clues { clue.suspects.has(link) }
       }
     })
+    and (every clue in fault.clues {
+      every link in clue.suspects {
+        any group in fault.groups { group.has(link) }
+      }
+    })
     and every explanation in fault.explanations {
       every clue in fault.clues {
         any group in explanation { is_group_of(fault, group, clue) }

@@ -3,10 +3,16 @@
 // hide.
 import ./evidence { crosses, has_failed, holds_a_break, is_on_passed_path, is_true_contradiction }
 import ./ledger { Status }
+import ./planner { Prospect }
 import ./statements { Account, Statement, Verdict }
 import ./topology { LinkId, Probe }
 
-pub spec fn is_true(statement: Statement, probes: [Probe], statuses: [Status]) -> Bool {
+pub spec fn is_true(
+  statement: Statement,
+  probes: [Probe],
+  statuses: [Status],
+  prospects: [Prospect],
+) -> Bool {
   match statement {
     :reports(tally) => tally.passed == statuses.count(status => status is :passed)
       and tally.failed == statuses.count(status => status is :failed)
@@ -14,6 +20,8 @@ pub spec fn is_true(statement: Statement, probes: [Probe], statuses: [Status]) -
     :no_failure => every status in statuses { status is not :failed }
     :fault(account) => is_fair(account.verdict, probes, statuses)
       and explains_its_failures(account, probes, statuses)
+      and lists_the_helpful_probes(account, probes, statuses, prospects)
+      and lists_only_lookalikes(account, probes, statuses, prospects)
     :contradiction(named) => is_true_contradiction(probes, statuses, named)
     :masked(links) => every link in links { not is_on_passed_path(probes, statuses, link) }
     :never_arrived(missing) => every id in 0..statuses.size {
@@ -67,6 +75,56 @@ pub spec fn would_fail(verdict: Verdict, probes: [Probe], id: Int) -> Bool {
 
 spec fn crosses_all(probes: [Probe], id: Int, links: [LinkId]) -> Bool {
   links.size > 0 and every link in links { crosses(probes, id, link) }
+}
+
+// The probe crosses one of the fault's suspects, and it may pass.
+spec fn could_narrow(probe: Probe, verdict: Verdict, probes: [Probe], statuses: [Status]) -> Bool {
+  (any link in probe.links { names(verdict, link) })
+    and not holds_a_break(probes, statuses, probe.links)
+}
+
+pub spec fn lists_the_helpful_probes(
+  account: Account,
+  probes: [Probe],
+  statuses: [Status],
+  prospects: [Prospect],
+) -> Bool {
+  every id in 0..probes.size {
+    is_helpful = could_narrow(probes[id], account.verdict, probes, statuses)
+    is_in_reach = prospects.get(id) is not some(:out_of_reach)
+    account.out_of_reach.has(id) == (is_helpful and not is_in_reach)
+      and account.unfinished.has(id) == (is_helpful and is_in_reach)
+      and if account.cannot_narrow { not (is_helpful and is_in_reach) }
+  }
+}
+
+// The agent can hope for the probe's report, and it may pass, and it crosses just one of the links.
+pub spec fn can_tell_apart(
+  one: LinkId,
+  other: LinkId,
+  probes: [Probe],
+  statuses: [Status],
+  prospects: [Prospect],
+) -> Bool {
+  any id in 0..probes.size {
+    prospects.get(id) is some(:available | :awaited)
+      and probes[id].links.has(one) != probes[id].links.has(other)
+      and not holds_a_break(probes, statuses, probes[id].links)
+  }
+}
+
+pub spec fn lists_only_lookalikes(
+  account: Account,
+  probes: [Probe],
+  statuses: [Status],
+  prospects: [Prospect],
+) -> Bool {
+  every links in account.lookalikes {
+    every one in links {
+      names(account.verdict, one)
+        and every other in links { not can_tell_apart(one, other, probes, statuses, prospects) }
+    }
+  }
 }
 
 pub spec fn accounts_for(statement: Statement, id: Int) -> Bool {

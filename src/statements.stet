@@ -3,7 +3,7 @@
 import ./covers
 import ./diagnosis
 import ./doubts
-import ./evidence { Clue, Contradiction, is_true_clue }
+import ./evidence { Clue, Contradiction, is_true_clue, say_it_all }
 import ./faults { Fault, is_explained }
 import ./ledger { Status }
 import ./meaning
@@ -50,7 +50,7 @@ pub type Statement =
 
 pub fn list(probes: [Probe], statuses: [Status], prospects: [Prospect]) -> List<Statement> {
   require statuses.size == probes.size, prospects.size == probes.size
-  claim every statement in result { meaning.is_true(statement, probes, statuses) }
+  claim every statement in result { meaning.is_true(statement, probes, statuses, prospects) }
 
   // Every failed path is explained, or is named with the results that contradict it.
   claim every id in 0..statuses.size {
@@ -72,6 +72,8 @@ pub fn list(probes: [Probe], statuses: [Status], prospects: [Prospect]) -> List<
   }
 
   clues = found.faults.flat_map(fault => fault.clues)
+  prove say_it_all(clues, probes, statuses)
+
   var said: List<Statement> = [:reports(tally)]
   if tally.failed == 0 { said.push(:no_failure) }
   for at, fault in found.faults {
@@ -113,6 +115,9 @@ fn account_of(
 ) -> Account {
   proved require is_explained(fault),
     every clue in fault.clues { is_true_clue(probes, statuses, clue) }
+  proved require say_it_all(clues, probes, statuses)
+  claim meaning.lists_the_helpful_probes(result, probes, statuses, prospects)
+  claim meaning.lists_only_lookalikes(result, probes, statuses, prospects)
   claim meaning.is_fair(result.verdict, probes, statuses)
   claim meaning.explains_its_failures(result, probes, statuses)
   claim every clue in fault.clues {
@@ -124,6 +129,13 @@ fn account_of(
     every id in clue.failures { meaning.would_fail(verdict, probes, id) }
   } by {
     explains_clue(verdict, clue, fault.clues, probes, statuses)
+  }
+
+  prove every probe in probes {
+    evidence.holds_a_clue(clues, probe.links)
+      == evidence.holds_a_break(probes, statuses, probe.links)
+  } by {
+    evidence.clues_find_every_break(clues, probes, statuses, probe.links)
   }
 
   open = doubts.about(fault, clues, probes, prospects)
