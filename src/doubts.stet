@@ -17,10 +17,37 @@ spec fn is_blind_to(probe: Probe, one: LinkId, other: LinkId, clues: [Clue]) -> 
 }
 
 spec fn look_alike(links: [LinkId], probes: [Probe], prospects: [Prospect], clues: [Clue]) -> Bool {
+  every one in links {
+    every other in links { are_alike(one, other, probes, prospects, clues) }
+  }
+}
+
+pub spec fn are_alike(
+  one: LinkId,
+  other: LinkId,
+  probes: [Probe],
+  prospects: [Prospect],
+  clues: [Clue],
+) -> Bool {
   every id in 0..probes.size {
     if prospects.get(id) is some(:available | :awaited) {
-      every one in links {
-        every other in links { is_blind_to(probes[id], one, other, clues) }
+      is_blind_to(probes[id], one, other, clues)
+    }
+  }
+}
+
+// Any two links of the group that look alike are in one of the sets.
+pub spec fn lists_alike(
+  sets: [List<LinkId>],
+  group: [LinkId],
+  probes: [Probe],
+  prospects: [Prospect],
+  clues: [Clue],
+) -> Bool {
+  every one in group {
+    every other in group {
+      if one != other and are_alike(one, other, probes, prospects, clues) {
+        any links in sets { links.has(one) and links.has(other) }
       }
     }
   }
@@ -36,6 +63,10 @@ pub fn about(fault: Fault, clues: [Clue], probes: [Probe], prospects: [Prospect]
     }
   }
 
+  claim every group in fault.groups {
+    lists_alike(result.lookalikes, group, probes, prospects, clues)
+  }
+
   claim every id in result.untried { id < probes.size }
   claim every id in 0..probes.size {
     result.untried.has(id)
@@ -46,13 +77,22 @@ pub fn about(fault: Fault, clues: [Clue], probes: [Probe], prospects: [Prospect]
 
   untried = planner.telling_probes(probes, fault.groups.flat_map(group => group), clues)
   usable = untried.filter(id => prospects[id] is :available | :awaited).map(id => probes[id])
-  var lookalikes = List<List<LinkId>>()
-  for group in fault.groups {
-    invariant every links in lookalikes { look_alike(links, probes, prospects, clues) }
-
-    for links in unseparated(group, usable) {
-      if links.size > 1 { lookalikes.push(links) }
+  prove every probe in usable {
+    not holds_a_clue(clues, probe.links) and any id in 0..probes.size {
+      probes[id] == probe and prospects[id] is :available | :awaited
     }
+  }
+
+  var lookalikes = List<List<LinkId>>()
+  for at, group in fault.groups {
+    invariant every links in lookalikes { look_alike(links, probes, prospects, clues) }
+    invariant every done in fault.groups[..at] {
+      lists_alike(lookalikes, done, probes, prospects, clues)
+    }
+
+    sets = unseparated(group, usable).filter(links => links.size > 1)
+    prove lists_alike(sets, group, probes, prospects, clues)
+    lookalikes.append(sets)
   }
 
   Doubts { lookalikes, untried }
@@ -64,6 +104,14 @@ fn unseparated(group: [LinkId], probes: [Probe]) -> List<List<LinkId>> {
     every one in links {
       group.has(one) and every other in links {
         every probe in probes { probe.links.has(one) == probe.links.has(other) }
+      }
+    }
+  }
+
+  claim every one in group {
+    every other in group {
+      if every probe in probes { probe.links.has(one) == probe.links.has(other) } {
+        any links in result { links.has(one) and links.has(other) }
       }
     }
   }

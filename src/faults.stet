@@ -44,6 +44,23 @@ pub spec fn is_group_of(fault: Fault, group: GroupId, clue: Clue) -> Bool {
     and every link in fault.groups[group] { clue.suspects.has(link) }
 }
 
+pub spec fn are_twins(one: LinkId, other: LinkId, clues: [Clue]) -> Bool {
+  every clue in clues { clue.suspects.has(one) == clue.suspects.has(other) }
+}
+
+// Every suspect is in a group, with all the others that are in just the same clues.
+spec fn keeps_twins_together(groups: [List<LinkId>], clues: [Clue]) -> Bool {
+  every clue in clues {
+    every one in clue.suspects {
+      any group in groups {
+        group.has(one) and every other in clue.suspects {
+          if are_twins(one, other, clues) { group.has(other) }
+        }
+      }
+    }
+  }
+}
+
 pub spec fn is_explained(fault: Fault) -> Bool {
   fault.explanations.size > 0
     and (every group in fault.groups {
@@ -51,11 +68,7 @@ pub spec fn is_explained(fault: Fault) -> Bool {
         any clue in fault.clues { clue.suspects.has(link) }
       }
     })
-    and (every clue in fault.clues {
-      every link in clue.suspects {
-        any group in fault.groups { group.has(link) }
-      }
-    })
+    and keeps_twins_together(fault.groups, fault.clues)
     and every explanation in fault.explanations {
       every clue in fault.clues {
         any group in explanation { is_group_of(fault, group, clue) }
@@ -104,6 +117,8 @@ fn group_suspects(clues: [Clue]) -> List<List<LinkId>> {
       }
     }
   }
+
+  claim keeps_twins_together(result, clues)
 
   suspects_of(clues).group_by(link => clues.map(clue => clue.suspects.has(link))).values()
 }

@@ -22,6 +22,7 @@ pub spec fn is_true(
       and explains_its_failures(account, probes, statuses)
       and lists_the_helpful_probes(account, probes, statuses, prospects)
       and lists_only_lookalikes(account, probes, statuses, prospects)
+      and lists_every_lookalike(account, probes, statuses, prospects)
     :contradiction(named) => is_true_contradiction(probes, statuses, named)
     :masked(links) => every link in links { not is_on_passed_path(probes, statuses, link) }
     :never_arrived(missing) => every id in 0..statuses.size {
@@ -123,6 +124,37 @@ pub spec fn lists_only_lookalikes(
     every one in links {
       names(account.verdict, one)
         and every other in links { not can_tell_apart(one, other, probes, statuses, prospects) }
+    }
+  }
+}
+
+pub spec fn on_same_failed_paths(
+  one: LinkId,
+  other: LinkId,
+  probes: [Probe],
+  statuses: [Status],
+) -> Bool {
+  every id in 0..probes.size {
+    if has_failed(statuses, id) { crosses(probes, id, one) == crosses(probes, id, other) }
+  }
+}
+
+// Two suspects are listed together if neither a report nor a probe that's to come separates them.
+pub spec fn lists_every_lookalike(
+  account: Account,
+  probes: [Probe],
+  statuses: [Status],
+  prospects: [Prospect],
+) -> Bool {
+  every one: LinkId {
+    every other: LinkId {
+      if one != other
+          and names(account.verdict, one)
+          and names(account.verdict, other)
+          and on_same_failed_paths(one, other, probes, statuses)
+          and not can_tell_apart(one, other, probes, statuses, prospects) {
+        any links in account.lookalikes { links.has(one) and links.has(other) }
+      }
     }
   }
 }

@@ -1,5 +1,7 @@
 // Decides what an agent's diagnosis says, and in what order. It's kept apart from the wording, so
 // that claims can be about what's printed.
+part statement_lemmas
+
 import ./covers
 import ./diagnosis
 import ./doubts
@@ -118,46 +120,41 @@ fn account_of(
   proved require say_it_all(clues, probes, statuses)
   claim meaning.lists_the_helpful_probes(result, probes, statuses, prospects)
   claim meaning.lists_only_lookalikes(result, probes, statuses, prospects)
+  claim meaning.lists_every_lookalike(result, probes, statuses, prospects)
   claim meaning.is_fair(result.verdict, probes, statuses)
   claim meaning.explains_its_failures(result, probes, statuses)
   claim every clue in fault.clues {
     every id in clue.failures { result.failures.has(id) }
   }
 
-  verdict = verdict_on(fault)
-  prove every clue in fault.clues {
-    every id in clue.failures { meaning.would_fail(verdict, probes, id) }
-  } by {
-    explains_clue(verdict, clue, fault.clues, probes, statuses)
-  }
-
-  prove every probe in probes {
-    evidence.holds_a_clue(clues, probe.links)
-      == evidence.holds_a_break(probes, statuses, probe.links)
-  } by {
-    evidence.clues_find_every_break(clues, probes, statuses, probe.links)
-  }
-
   open = doubts.about(fault, clues, probes, prospects)
   unfinished = open.untried.filter(probe => prospects[probe] is not :out_of_reach)
-  Account {
-    verdict,
-    failures: fault.clues.flat_map(clue => clue.failures),
+  account = Account {
+    verdict: verdict_on(fault),
+    failures: failures_of(fault),
     lookalikes: open.lookalikes,
     cannot_narrow: unfinished.is_empty() and fault.clues.size > 1,
     out_of_reach: open.untried.filter(probe => prospects[probe] is :out_of_reach),
     unfinished,
   }
+
+  proof verdict_is_fair(account.verdict, fault, probes, statuses)
+  proof failures_are_explained(account, fault, probes, statuses)
+  proof breaks_on_paths(clues, probes, statuses)
+  proof misses_no_lookalike(account, fault, clues, probes, statuses, prospects)
+  account
+}
+
+fn failures_of(fault: Fault) -> List<ProbeId> {
+  claim are_failures_of(result, fault)
+
+  fault.clues.flat_map(clue => clue.failures)
 }
 
 fn verdict_on(fault: Fault) -> Verdict {
   proved require is_explained(fault)
 
-  // It names the fault's suspects, and no others.
-  claim every link: LinkId {
-    meaning.names(result, link) == any clue in fault.clues { clue.suspects.has(link) }
-  }
-
+  claim names_the_suspects(result, fault)
   claim covers_each(result, fault.clues)
 
   if fault.certain_link() is some(link) { return :broken(link) }
@@ -170,36 +167,6 @@ fn verdict_on(fault: Fault) -> Verdict {
     quality: fault.quality,
     other_suspects: left_out(faults.suspects_of(fault.clues), shown),
   })
-}
-
-// Whichever of the links that it offers are the broken ones, every clue has one of them.
-spec fn covers_each(verdict: Verdict, clues: [Clue]) -> Bool {
-  match verdict {
-    :broken(link) => every clue in clues { clue.suspects == [link] }
-    :at_least_one(links) => every clue in clues { clue.suspects == links }
-    :likely(bets) => offers_only_explanations(bets.shown, clues)
-  }
-}
-
-proof fn explains_clue(
-  verdict: Verdict,
-  clue: Clue,
-  clues: [Clue],
-  probes: [Probe],
-  statuses: [Status],
-) {
-  require covers_each(verdict, clues), clues.has(clue), is_true_clue(probes, statuses, clue)
-  claim every id in clue.failures { meaning.would_fail(verdict, probes, id) }
-}
-
-spec fn offers_only_explanations(shown: [Bet], clues: [Clue]) -> Bool {
-  shown.size > 0 and every bet in shown {
-    every clue in clues {
-      any links in bet {
-        links.size > 0 and every link in links { clue.suspects.has(link) }
-      }
-    }
-  }
 }
 
 fn first_explanations(fault: Fault) -> List<Bet> {

@@ -1,0 +1,108 @@
+// The steps from what's proved of a fault and its clues to what meaning.stet asks of its account.
+part of statements
+
+spec fn names_the_suspects(verdict: Verdict, fault: Fault) -> Bool {
+  every link: LinkId {
+    meaning.names(verdict, link) == any clue in fault.clues { clue.suspects.has(link) }
+  }
+}
+
+// Whichever of the links that it offers are the broken ones, every clue has one of them.
+spec fn covers_each(verdict: Verdict, clues: [Clue]) -> Bool {
+  match verdict {
+    :broken(link) => every clue in clues { clue.suspects == [link] }
+    :at_least_one(links) => clues.size > 0 and every clue in clues { clue.suspects == links }
+    :likely(bets) => offers_only_explanations(bets.shown, clues)
+  }
+}
+
+spec fn offers_only_explanations(shown: [Bet], clues: [Clue]) -> Bool {
+  shown.size > 0 and every bet in shown {
+    every clue in clues {
+      any links in bet {
+        links.size > 0 and every link in links { clue.suspects.has(link) }
+      }
+    }
+  }
+}
+
+spec fn are_failures_of(failures: [ProbeId], fault: Fault) -> Bool {
+  (every id in failures {
+    any clue in fault.clues { clue.failures.has(id) }
+  })
+    and every clue in fault.clues {
+      every id in clue.failures { failures.has(id) }
+    }
+}
+
+// The clues and the reports agree about which probes are bound to fail.
+spec fn agree_on_paths(clues: [Clue], probes: [Probe], statuses: [Status]) -> Bool {
+  every probe in probes {
+    evidence.holds_a_clue(clues, probe.links)
+      == evidence.holds_a_break(probes, statuses, probe.links)
+  }
+}
+
+proof fn breaks_on_paths(clues: [Clue], probes: [Probe], statuses: [Status]) {
+  require say_it_all(clues, probes, statuses)
+  claim agree_on_paths(clues, probes, statuses)
+
+  prove every probe in probes {
+    evidence.holds_a_clue(clues, probe.links)
+      == evidence.holds_a_break(probes, statuses, probe.links)
+  } by {
+    evidence.clues_find_every_break(clues, probes, statuses, probe.links)
+  }
+}
+
+proof fn verdict_is_fair(verdict: Verdict, fault: Fault, probes: [Probe], statuses: [Status]) {
+  require every clue in fault.clues { is_true_clue(probes, statuses, clue) }
+  require names_the_suspects(verdict, fault), covers_each(verdict, fault.clues)
+  claim meaning.is_fair(verdict, probes, statuses)
+}
+
+proof fn failures_are_explained(
+  account: Account,
+  fault: Fault,
+  probes: [Probe],
+  statuses: [Status],
+) {
+  require every clue in fault.clues { is_true_clue(probes, statuses, clue) }
+  require covers_each(account.verdict, fault.clues), are_failures_of(account.failures, fault)
+  claim meaning.explains_its_failures(account, probes, statuses)
+}
+
+proof fn misses_no_lookalike(
+  account: Account,
+  fault: Fault,
+  clues: [Clue],
+  probes: [Probe],
+  statuses: [Status],
+  prospects: [Prospect],
+) {
+  require is_explained(fault), every clue in fault.clues { is_true_clue(probes, statuses, clue) }
+  require names_the_suspects(account.verdict, fault), agree_on_paths(clues, probes, statuses)
+  require every group in fault.groups {
+    doubts.lists_alike(account.lookalikes, group, probes, prospects, clues)
+  }
+
+  claim meaning.lists_every_lookalike(account, probes, statuses, prospects)
+
+  prove every one: LinkId {
+    every other: LinkId {
+      if meaning.names(account.verdict, one)
+          and meaning.names(account.verdict, other)
+          and meaning.on_same_failed_paths(one, other, probes, statuses) {
+        faults.are_twins(one, other, fault.clues)
+          and any group in fault.groups { group.has(one) and group.has(other) }
+      }
+    }
+  }
+
+  prove every one: LinkId {
+    every other: LinkId {
+      meaning.can_tell_apart(one, other, probes, statuses, prospects)
+        or doubts.are_alike(one, other, probes, prospects, clues)
+    }
+  }
+}
