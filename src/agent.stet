@@ -89,14 +89,52 @@ pub fn Agent.plan(edit self, topology: Topology, now: Tick) {
   // However long it has waited, silence doesn't become a result.
   claim same_results(old @ledger.statuses, @ledger.statuses) and @ledger.round == old @ledger.round
 
-  if not (@next_plan is some(due) and due <= now) { return }
-
-  clues = evidence.gather(topology.probes, @ledger.statuses).clues
-  for probe in planner.next_probes(topology.probes, clues, @prospects(topology, now)) {
-    @ledger.request(probe)
+  // It only asks for an available probe whose result could change what explains the outage.
+  claim every id in 0..@ledger.statuses.size {
+    if @ledger.statuses[id] != (old @ledger.statuses)[id] {
+      @ledger.statuses[id] is :requested
+        and (old self).can_ask_for(id, topology, now)
+        and planner.is_worth_running(topology.probes[id], topology.probes, old @ledger.statuses)
+    }
   }
 
+  // When it's time to plan, it asks for just the probes that the planner picks.
+  claim if (old self).is_time_to_plan(now) and (old self).picks(topology, now) returns picks {
+    every id in 0..@ledger.statuses.size {
+      (@ledger.statuses[id] != (old @ledger.statuses)[id]) == picks.has(id)
+    }
+  }
+
+  if not @is_time_to_plan(now) { return }
+
+  for probe in @picks(topology, now) { @ledger.request(probe) }
   @next_plan = start_waiting(edit @deadlines, @ledger, now)
+}
+
+fn Agent.is_time_to_plan(self, now: Tick) -> Bool { @next_plan is some(due) and due <= now }
+
+fn Agent.picks(self, topology: Topology, now: Tick) -> List<ProbeId> {
+  claim topology.probes.size == @ledger.statuses.size
+  claim every id in result {
+    id < topology.probes.size
+      and @can_ask_for(id, topology, now)
+      and planner.is_worth_running(topology.probes[id], topology.probes, @ledger.statuses)
+  }
+
+  clues = evidence.gather(topology.probes, @ledger.statuses).clues
+  picks = planner.next_probes(topology.probes, clues, @prospects(topology, now))
+  prove every id in picks {
+    not evidence.holds_a_break(topology.probes, @ledger.statuses, topology.probes[id].links)
+  } by {
+    evidence.clues_find_every_break(
+      clues,
+      topology.probes,
+      @ledger.statuses,
+      topology.probes[id].links,
+    )
+  }
+
+  picks
 }
 
 // Gives each new request a deadline, and returns the next one that's still to come.
@@ -112,13 +150,60 @@ fn start_waiting(edit deadlines: Map<ProbeId, Int>, ledger: Ledger, now: Tick) -
   upcoming.min()
 }
 
+spec fn Agent.has_heard(self, peer: AgentId) -> Bool { @ledger.has_heard.get(peer) == true }
+
+spec fn Agent.owes_a_report(self, peer: AgentId, topology: Topology, now: Int) -> Bool {
+  any id, deadline in @deadlines {
+    deadline <= now
+      and @ledger.statuses.get(id) is some(:requested)
+      and id < topology.probes.size
+      and topology.probes[id].owner == peer
+  }
+}
+
+spec fn Agent.can_ask_for(self, id: Int, topology: Topology, now: Int) -> Bool {
+  @ledger.statuses.get(id) is some(:unasked)
+    and topology.probes.get(id) is some(probe)
+    and @has_heard(probe.owner)
+    and not @owes_a_report(probe.owner, topology, now)
+}
+
 // Another agent is out of reach while it has a report overdue, or if none of its gossip has got
 // here. Early in a round that's no sign of trouble, and its probes are worth waiting for.
 pub fn Agent.prospects(self, topology: Topology, now: Tick) -> List<Prospect> {
+  claim result.size == topology.probes.size
+  claim every id in 0..result.size {
+    (result[id] is :reported) == (@ledger.statuses[id] is :passed | :failed)
+      and (result[id] is :available) == @can_ask_for(id, topology, now)
+  }
+
+  // A probe is only written off for its owner's silence, since that lets links be called
+  // lookalikes.
+  claim every id in 0..result.size {
+    owner = topology.probes[id].owner
+    if result[id] is :out_of_reach {
+      @owes_a_report(owner, topology, now) or (now >= patience and not @has_heard(owner))
+    }
+  }
+
   unheard: Prospect = if now < patience { :awaited } else { :out_of_reach }
   var by_owner =
     @ledger.has_heard.map(was_heard => if was_heard { Prospect.available } else { unheard })
   for probe, _ in @deadlines {
+    invariant by_owner.size == @ledger.has_heard.size
+    invariant every peer in 0..by_owner.size {
+      by_owner[peer] == (if @has_heard(peer) { Prospect.available } else { unheard })
+        or (by_owner[peer] is :out_of_reach and @owes_a_report(peer, topology, now))
+    }
+
+    invariant every done, deadline in @deadlines {
+      if not _rest.has(done)
+          and deadline <= now
+          and @ledger.statuses.get(done) is some(:requested) {
+        topology.probes.get(done) is some(late) and by_owner.get(late.owner) is some(:out_of_reach)
+      }
+    }
+
     if @is_overdue(probe, now) { by_owner[topology.probes[probe].owner] = :out_of_reach }
   }
 

@@ -1,3 +1,4 @@
+import ./networks { Shape, random_topology }
 import ./topology { Probe }
 
 // Agent 0's check crosses four links. Agent 1 has the best spare probe and a worse one, and agent 2
@@ -82,4 +83,27 @@ test "it gossips to every peer before it repeats one" {
 
   var alone = agent(0, Topology { agents: [0] })
   expect alone.next_peers() == []
+}
+
+test "planning only when there's news or a deadline asks for what planning in every tick would" (
+  seed: Int,
+) {
+  var rng = random.new(seed)
+  topology = random_topology(each(Shape.all), edit rng)
+  var agents = List.filled_by(topology.agents.size, id => agent(id, topology))
+  for now in 0..4 * patience {
+    // Gossip is scarce, and agents are often slow to run their probes, so many deadlines pass.
+    gossip = copy agents[rng.below(agents.size)].ledger
+    agents[rng.below(agents.size)].receive(gossip)
+    for edit thrifty in agents {
+      if rng.chance(0.1) {
+        for probe in thrifty.due_probes(topology) { thrifty.record(probe, rng.chance(0.3)) }
+      }
+
+      var eager = Agent { ..thrifty, next_plan: 0 }
+      eager.plan(topology, now)
+      thrifty.plan(topology, now)
+      expect thrifty.ledger == eager.ledger and thrifty.deadlines == eager.deadlines
+    }
+  }
 }

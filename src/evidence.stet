@@ -110,6 +110,8 @@ pub fn gather(probes: [Probe], statuses: [Status]) -> Evidence {
   claim every clue in result.clues { is_true_clue(probes, statuses, clue) }
   claim every named in result.contradictions { is_true_contradiction(probes, statuses, named) }
 
+  claim say_it_all(result.clues, probes, statuses)
+
   // No successful path is left out.
   claim every probe in 0..probes.size {
     if statuses[probe] is :passed {

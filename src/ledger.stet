@@ -38,6 +38,10 @@ pub spec fn same_results(before: [Status], after: [Status]) -> Bool {
 
 pub fn Ledger.request(edit self, probe: ProbeId) {
   claim same_results(old @statuses, @statuses) and @round == old @round
+  claim every id in 0..@statuses.size {
+    before = (old @statuses)[id]
+    @statuses[id] == if id == probe and before is :unasked { Status.requested } else { before }
+  }
 
   if @statuses[probe] is :unasked { @statuses[probe] = :requested }
 }

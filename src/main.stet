@@ -4,10 +4,15 @@
 import cli
 import io
 import system
+import ./agent
+import ./ledger
 import ./page { Detail }
 import ./report
 import ./scenario { Scenario }
 import ./simulation { RoundLength, Simulation }
+
+// Every request comes from planning, so what's claimed there holds of them all.
+claim never uses ledger.Ledger.request except [agent.Agent.plan]
 
 // Simulates monitoring agents that work out which links are broken, and prints their diagnoses.
 data Options {

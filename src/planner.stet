@@ -1,6 +1,7 @@
 // Chooses the probes to ask for next.
-import ./evidence { Clue }
+import ./evidence { Clue, crosses, has_failed, holds_a_break, is_on_passed_path }
 import ./faults { Fault }
+import ./ledger { Status }
 import ./subsets
 import ./topology { LinkId, Probe, ProbeId }
 
@@ -20,6 +21,15 @@ pub spec fn is_telling(probe: Probe, suspects: [LinkId], clues: [Clue]) -> Bool 
 spec fn may_pass(probe: Probe, clues: [Clue]) -> Bool {
   every clue in clues {
     any link in clue.suspects { not probe.links.has(link) }
+  }
+}
+
+// Going by the reports alone, the probe isn't bound to fail, and it crosses a link that may have
+// caused a failure. So either result is possible, and a pass would clear that link.
+pub spec fn is_worth_running(probe: Probe, probes: [Probe], statuses: [Status]) -> Bool {
+  not holds_a_break(probes, statuses, probe.links) and any link in probe.links {
+    not is_on_passed_path(probes, statuses, link)
+      and any id in 0..probes.size { has_failed(statuses, id) and crosses(probes, id, link) }
   }
 }
 

@@ -148,6 +148,13 @@ test "under steady damage, agents in touch agree, finish probing and blame no wo
       if pieces[other.id] == pieces[agent.id] { expect other.ledger.statuses == statuses }
     }
 
+    // It counts on just the agents that it's in touch with.
+    for id, prospect in agent.prospects(topology, round.last_tick) {
+      is_in_touch = pieces[topology.probes[id].owner] == pieces[agent.id]
+      if statuses[id] is :passed | :failed { continue }
+      expect prospect == if is_in_touch { planner.Prospect.available } else { :out_of_reach }
+    }
+
     clues = evidence.gather(topology.probes, statuses).clues
     for probe in planner.telling_probes(topology.probes, faults.suspects_of(clues), clues) {
       expect pieces[topology.probes[probe].owner] != pieces[agent.id]
