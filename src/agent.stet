@@ -32,7 +32,7 @@ pub type Agent {
 }
 
 pub fn Agent.new(topology: Topology, id: AgentId, round: Int, edit rng: random.Rng) -> Agent {
-  claim result.ledger.round == round
+  claim result.ledger.round == round and result.ledger.statuses.size == topology.probes.size
   claim every status in result.ledger.statuses { status is :unasked | :requested }
 
   // A shuffled order spreads news about as fast as random choices do, and leaves nobody out.

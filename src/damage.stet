@@ -40,6 +40,29 @@ pub fn Damage.is_down(self, link: LinkId) -> Bool { @troubles.has(:down(link)) }
 
 pub fn Damage.is_stopped(self, agent: AgentId) -> Bool { @troubles.has(:stopped(agent)) }
 
+// Just these links are down, for the whole round, and no probe is blocked. Agents may still stop,
+// and gossip may be lost or late.
+pub spec fn Conditions.are_steady(self, down: [LinkId]) -> Bool {
+  (every link in down {
+    any outage in @outages { outage.trouble == :down(link) }
+  })
+    and every outage in @outages {
+      match outage.trouble {
+        :down(link) => down.has(link) and outage.from == 0 and outage.until is none
+        :stopped(_) => true
+        :blocked(_) => false
+      }
+    }
+}
+
+pub spec fn Conditions.would_fail(self, path: [LinkId], probe: ProbeId, now: Int) -> Bool {
+  @has(:blocked(probe), now) or any link in path { @has(:down(link), now) }
+}
+
+pub spec fn Damage.would_fail(self, path: [LinkId], probe: ProbeId) -> Bool {
+  @troubles.has(:blocked(probe)) or any link in path { @troubles.has(:down(link)) }
+}
+
 pub fn Damage.lets_pass(self, topology: Topology, probe: ProbeId) -> Bool {
   not @troubles.has(:blocked(probe))
     and not topology.probes[probe].links.any(link => @is_down(link))

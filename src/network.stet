@@ -15,7 +15,16 @@ pub type Network {
   in_flight: Map<Int, List<Message>> = Map(),  // by when it arrives
 }
 
+// Whether this gossip is on its way to someone.
+pub spec fn Network.carries(self, gossip: Ledger) -> Bool {
+  any _, messages in @in_flight {
+    any message in messages { message.gossip == gossip }
+  }
+}
+
 pub fn Network.new(topology: Topology) -> Network {
+  claim every gossip: Ledger { not result.carries(gossip) }
+
   edges: List<(Int, Int)> = topology.links.map(link => (link.from, link.to))
   wiring =
     graph.Network.undirected(topology.sites.size, edges) else panic("a link joins two of the sites")
@@ -35,6 +44,11 @@ pub fn Network.send(
   damage: Damage,
   edit rng: random.Rng,
 ) -> Bool {
+  // The network may lose gossip or delay it, but it never alters it or makes it up.
+  claim every gossip: Ledger {
+    if @carries(gossip) { (old self).carries(gossip) or message.gossip == gossip }
+  }
+
   if not @is_route_up(message.from, message.to, damage) or rng.below(100) < conditions.loss {
     return false
   }
@@ -52,6 +66,11 @@ fn Network.is_route_up(self, one: AgentId, other: AgentId, damage: Damage) -> Bo
 
 // Moves on to the next tick, and returns the messages that arrive in it.
 pub fn Network.advance(edit self) -> List<Message> {
+  claim every message in result { (old self).carries(message.gossip) }
+  claim every gossip: Ledger {
+    if @carries(gossip) { (old self).carries(gossip) }
+  }
+
   @clock += 1
   @in_flight.swap_remove(@clock) else []
 }

@@ -2,8 +2,10 @@
 import random
 import ./agent { Agent, Tick }
 import ./damage { Conditions, Damage }
+import ./diagnosis { are_faithful }
+import ./ledger { Ledger, Status }
 import ./network { Message, Network }
-import ./topology { AgentId, ProbeId, Topology }
+import ./topology { AgentId, LinkId, ProbeId, Topology }
 
 pub type RoundLength = Int where 1 <= it <= agent.max_tick
 
@@ -33,17 +35,82 @@ pub type Simulation {
   rng: random.Rng,
   round: Int = 0,
 }
+  // No gossip is from a later round, so a new round can't take any for its own.
+  claim every gossip: Ledger {
+    if @network.carries(gossip) { gossip.round <= @round }
+  }
+
+// Each result is that of a run.
+spec fn are_backed(statuses: [Status], runs: [Run]) -> Bool {
+  every id in 0..statuses.size {
+    if statuses[id] is :passed | :failed {
+      any run in runs {
+        run.probe == id and run.has_passed == (statuses[id] is :passed)
+      }
+    }
+  }
+}
+
+// Each run gave the result that the damage in its tick called for.
+spec fn are_real(runs: [Run], topology: Topology, conditions: Conditions) -> Bool {
+  every run in runs {
+    topology.probes.get(run.probe) is some(probe)
+      and run.has_passed != conditions.would_fail(probe.links, run.probe, run.tick)
+  }
+}
+
+spec fn Simulation.is_current(self, agent: Agent, runs: [Run]) -> Bool {
+  agent.ledger.round == @round
+    and agent.ledger.statuses.size == @topology.probes.size
+    and are_backed(agent.ledger.statuses, runs)
+}
+
+spec fn Simulation.is_gossip_backed(self, runs: [Run]) -> Bool {
+  every gossip: Ledger {
+    if @network.carries(gossip) and gossip.round == @round { are_backed(gossip.statuses, runs) }
+  }
+}
+
+// What holds throughout a round: every result that an agent has, or could still be told, is a
+// run's.
+spec fn Simulation.is_honest(self, agents: [Agent], runs: [Run]) -> Bool {
+  @is_gossip_backed(runs) and every agent in agents { @is_current(agent, runs) }
+}
+
+spec fn Simulation.continues(self, before: Simulation) -> Bool {
+  @round == before.round and identical(@topology, before.topology)
+}
 
 pub fn Simulation.new(topology: Topology, length: RoundLength, seed: Int) -> Simulation {
   Simulation { topology, length, network: Network(topology), rng: random.new(seed) }
 }
 
 pub fn Simulation.run_round(edit self, conditions: Conditions) -> Round {
+  // Whatever goes wrong, an agent only holds the true results of probes that ran in this round.
+  claim every agent in result.running {
+    agent.ledger.statuses.size == @topology.probes.size
+      and are_backed(agent.ledger.statuses, result.record.runs)
+  }
+
+  claim are_real(result.record.runs, @topology, conditions)
+  claim identical(@topology, old @topology)
+
+  // So under steady damage, every agent meets the condition of statements.no_false_alarm.
+  claim every down: List<LinkId> {
+    if conditions.are_steady(down) {
+      every agent in result.running { are_faithful(@topology.probes, agent.ledger.statuses, down) }
+    }
+  }
+
   @round += 1
   var agents = List<Agent>(), record = Record {}
   for id in 0..@topology.agents.size { agents.push(Agent(@topology, id, @round, edit @rng)) }
 
-  for now in 0..@length { @run_tick(edit agents, now, conditions, edit record) }
+  for now in 0..@length {
+    invariant @is_honest(agents, record.runs) and are_real(record.runs, @topology, conditions)
+
+    @run_tick(edit agents, now, conditions, edit record)
+  }
 
   last_tick = @length - 1
   final_damage = conditions.at(last_tick)
@@ -59,6 +126,10 @@ fn Simulation.run_tick(
   conditions: Conditions,
   edit record: Record,
 ) {
+  proved require @is_honest(agents, record.runs), are_real(record.runs, @topology, conditions)
+  claim @is_honest(agents, record.runs), are_real(record.runs, @topology, conditions)
+  claim @continues(old self)
+
   // A stopped agent hears nothing and does nothing.
   claim every id in 0..agents.size {
     if conditions.has(:stopped(id), now) { identical(agents[id], (old agents)[id]) }
@@ -67,6 +138,8 @@ fn Simulation.run_tick(
   damage = conditions.at(now)
   @deliver(edit agents, damage, edit record)
   for id, edit agent in agents {
+    invariant @is_honest(agents, record.runs) and are_real(record.runs, @topology, conditions)
+
     if damage.is_stopped(id) { continue }
     @run_probes(edit agent, now, damage, edit record)
     agent.plan(@topology, now)
@@ -75,6 +148,8 @@ fn Simulation.run_tick(
 }
 
 fn Simulation.deliver(edit self, edit agents: [Agent], damage: Damage, edit record: Record) {
+  proved require @is_honest(agents, record.runs)
+  claim @is_honest(agents, record.runs), record.runs == old record.runs, @continues(old self)
   claim every id in 0..agents.size {
     if damage.is_stopped(id) { identical(agents[id], (old agents)[id]) }
   }
@@ -92,6 +167,16 @@ fn Simulation.deliver(edit self, edit agents: [Agent], damage: Damage, edit reco
 }
 
 fn Simulation.run_probes(self, edit agent: Agent, now: Tick, damage: Damage, edit record: Record) {
+  proved require @is_current(agent, record.runs)
+  claim @is_current(agent, record.runs)
+  claim every run in old record.runs { record.runs.has(run) }
+  claim every run in record.runs {
+    (old record.runs).has(run)
+      or (run.tick == now
+        and run.probe < @topology.probes.size
+        and run.has_passed != damage.would_fail(@topology.probes[run.probe].links, run.probe))
+  }
+
   for probe in agent.due_probes(@topology) {
     has_passed = damage.lets_pass(@topology, probe)
     agent.record(probe, has_passed)
@@ -106,6 +191,10 @@ fn Simulation.gossip(
   damage: Damage,
   edit record: Record,
 ) {
+  proved require @is_current(agent, record.runs), @is_gossip_backed(record.runs)
+  claim @is_gossip_backed(record.runs), record.runs == old record.runs, @continues(old self)
+  claim identical(agent.ledger, old agent.ledger)
+
   gossip = Frozen.of(agent.ledger)
   for peer in agent.next_peers() {
     record.sent += 1
