@@ -8,9 +8,17 @@ const sample_size = 4
 pub type Detail = brief | full
 pub type Page { pub readonly text: Text, detail: Detail }
 
+pub spec fn keeps_all_of(before: [u8], after: [u8]) -> Bool {
+  every part: Text {
+    if before.contains(part) { after.contains(part) }
+  }
+}
+
 pub fn Page.new(detail: Detail) -> Page { Page { text: "", detail } }
 
 pub fn Page.line(edit self, depth: Size, words: Str) {
+  claim keeps_all_of(old @text, @text)
+
   indent = depth * 2
   rows =
     wrapping.at_spaces(words, F64(width - indent - hanging_indent), word => F64(word.char_count()))
@@ -22,6 +30,8 @@ pub fn Page.line(edit self, depth: Size, words: Str) {
 
 // Adds nothing if there are no names.
 pub fn Page.list(edit self, depth: Size, label: Str, names: [Text]) {
+  claim keeps_all_of(old @text, @text)
+
   if not names.is_empty() { @line(depth, "{label}: {names.join(", ")}") }
 }
 
@@ -35,13 +45,24 @@ pub fn Page.sample(edit self, depth: Size, label: Str, names: [Text]) {
 }
 
 // Adds the text of another page.
-pub fn Page.append(edit self, lines: Str) { @text.add(lines) }
+pub fn Page.append(edit self, lines: Str) {
+  claim keeps_all_of(old @text, @text) and @text.contains(lines)
+
+  @text.add(lines)
+}
 
 test "a long line wraps under a hanging indent, and an empty list is left out" {
   var page = Page(:brief)
   page.list(1, "Nothing", [])
   page.list(1, "Names", List.filled(3, "x".repeat(40)))
   expect page.text == "  Names: {"x".repeat(40)}, {"x".repeat(40)},\n      {"x".repeat(40)}\n"
+}
+
+test "wrapping neither drops nor splits a name, however long it is" (sizes: List<u8>, depth: u8) {
+  names = sizes.map(size => "東\u{3000}\u{a0}-{"x".repeat(size)}")
+  var page = Page(:full)
+  page.line(depth % 4, names.join(" "))
+  expect page.text.words().map(word => "{word}") == names
 }
 
 test "only a brief page cuts a sample short" {

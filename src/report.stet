@@ -1,4 +1,5 @@
 // Describes a round: what really happened, and then what each agent made of it.
+import ./agent { Agent }
 import ./damage { Conditions, Outage }
 import ./findings
 import ./page { Detail, Page }
@@ -6,6 +7,11 @@ import ./simulation { Record, Round }
 import ./topology { Topology }
 
 pub fn describe(topology: Topology, round: Round, detail: Detail) -> Text {
+  // The whole diagnosis of every agent that's running is printed.
+  claim every agent in round.running {
+    if findings_of(agent, topology, round, detail) returns text { result.contains(text) }
+  }
+
   var page = Page(detail)
   page.line(0, "Round {round.number}")
   page.line(1, "What happened")
@@ -14,15 +20,7 @@ pub fn describe(topology: Topology, round: Round, detail: Detail) -> Text {
 
   // Agents that have the same to say share one diagnosis. It's partial if they're missing reports,
   // which might have cleared some of their suspects.
-  by_findings = round.running.group_by(agent => {
-    findings.describe(
-      topology,
-      agent.ledger.statuses,
-      agent.prospects(topology, round.last_tick),
-      detail,
-    )
-  })
-
+  by_findings = round.running.group_by(agent => findings_of(agent, topology, round, detail))
   for text, agents in by_findings {
     title = if agents[0].ledger.statuses.has(:requested) {
       "Partial diagnosis"
@@ -36,6 +34,11 @@ pub fn describe(topology: Topology, round: Round, detail: Detail) -> Text {
 
   page.list(1, "Stopped, so no diagnosis", round.stopped.map(id => "{topology.agent_name(id)}"))
   page.text
+}
+
+fn findings_of(agent: Agent, topology: Topology, round: Round, detail: Detail) -> Text {
+  prospects = agent.prospects(topology, round.last_tick)
+  findings.describe(topology, agent.ledger.statuses, prospects, detail)
 }
 
 fn damage_words(topology: Topology, conditions: Conditions) -> List<Text> {

@@ -31,5 +31,11 @@ expect_text err 'line 1'
 expect_exit 2 "$PROGRAM" missing
 expect_text err 'no such file or folder'
 
+# A diagnosis that couldn't be written mustn't look like one that found nothing.
+if [ -w /dev/full ]; then
+  expect_exit 3 sh -c '"$0" "$1" > /dev/full' "$PROGRAM" "$examples/office.txt"
+  expect_text err 'the output is incomplete'
+fi
+
 expect_exit 0 "$PROGRAM" --help
 expect_text out usage

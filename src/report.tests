@@ -1,0 +1,97 @@
+import random
+import ./networks { Shape, random_chaos, random_links, random_topology, with_dead }
+import ./printout { Printout, unwrapped }
+import ./simulation { Simulation }
+import ./topology { AgentId, ProbeId }
+
+data Section { is_partial: Bool, agents: List<AgentId>, printed: Printout }
+
+// The diagnoses in a round's full report, and the agents that are said to be stopped.
+fn read_report(topology: Topology, round: Round) -> (List<Section>, List<AgentId>) {
+  var headed = List<(Text, Text)>()
+  for line in unwrapped(describe(topology, round, :full))[1..] {
+    if line.starts_with("    ") {
+      headed[headed.size - 1].1.add("{line}\n")
+    } else {
+      headed.push((line.trim(), ""))
+    }
+  }
+
+  var sections = List<Section>(), stopped = List<AgentId>()
+  for (heading, body) in headed[1..] {
+    if heading.strip_prefix("Stopped, so no diagnosis: ") is some(names) {
+      stopped += agents_in(names, topology)
+    } else {
+      (title, some(names)) = heading.cut_text(" by ") else panic("'{heading}' names no agent")
+      sections.push(Section {
+        is_partial: title == "Partial diagnosis",
+        agents: agents_in(names, topology),
+        printed: Printout(body, topology),
+      })
+    }
+  }
+
+  (sections, stopped)
+}
+
+fn agents_in(names: Str, topology: Topology) -> List<AgentId> {
+  names.split_text(", ").map(name => {
+    topology.agents.find_where(site => topology.sites[site] == name) else panic("who is {name}?")
+  })
+}
+
+test "whatever goes wrong, each agent is named once, over what its own reports support" (
+  seed: Int,
+) {
+  var rng = random.new(seed)
+  topology = random_topology(each(Shape.all), edit rng)
+  length = rng.between(1, 30)
+  var simulation = Simulation(topology, length, seed)
+  agents: List<AgentId> = List.filled_by(topology.agents.size, id => id)
+  probes: List<ProbeId> = List.filled_by(topology.probes.size, id => id)
+  for _ in 0..3 {
+    conditions = random_chaos(topology, edit rng)
+    round = simulation.run_round(conditions)
+    (sections, stopped) = read_report(topology, round)
+    expect stopped == agents.filter(id => conditions.at(length - 1).is_stopped(id))
+    expect (sections.flat_map(section => section.agents) + stopped).sorted() == agents
+
+    for agent in round.running {
+      section = sections.first_where(section => section.agents.has(agent.id)) else panic("unnamed")
+      printed = section.printed
+      statuses = agent.ledger.statuses
+      expect printed.missing == probes.filter(id => statuses[id] is :requested)
+      expect section.is_partial == not printed.missing.is_empty()
+
+      explained = printed.faults.flat_map(fault => fault.failures)
+      expect (explained + printed.contradictions.map(named => named.0)).sorted()
+        == probes.filter(id => statuses[id] is :failed)
+
+      cleared =
+        probes.filter(id => statuses[id] is :passed).flat_map(id => topology.probes[id].links)
+      prospects = agent.prospects(topology, length - 1)
+      for fault in printed.faults {
+        expect not fault.suspects().any(link => cleared.has(link))
+        expect fault.out_of_reach.all(id => prospects[id] is :out_of_reach)
+        expect fault.unfinished.all(id => prospects[id] is :available | :awaited)
+      }
+    }
+  }
+}
+
+test "when the damage moves between rounds, no round's report sends anyone to a working link" (
+  seed: Int,
+) {
+  var rng = random.new(seed)
+  topology = random_topology(each(Shape.all), edit rng)
+  var simulation = Simulation(topology, 20, seed)
+  for _ in 0..3 {
+    // Much of the gossip arrives a round late, when it's no longer true.
+    down = random_links(topology, edit rng)
+    round = simulation.run_round(Conditions { ..with_dead(down), loss: rng.below(80), delay: 30 })
+    for section in read_report(topology, round).0 {
+      expect section.printed.contradictions.is_empty()
+      expect section.printed.faults.all(fault => fault.suspects().any(link => down.has(link)))
+    }
+  }
+}
