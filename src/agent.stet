@@ -59,6 +59,10 @@ pub fn Agent.receive(edit self, gossip: Ledger) {
 
 // Its own probes that someone has asked for, and that it hasn't run in this round.
 pub fn Agent.due_probes(self, topology: Topology) -> List<ProbeId> {
+  claim every id in 0..@ledger.statuses.size {
+    result.has(id) == (@ledger.statuses[id] is :requested and topology.probes.get(id)?.owner == @id)
+  }
+
   var due = List<ProbeId>()
   for probe, status in @ledger.statuses {
     if status is :requested and topology.probes[probe].owner == @id { due.push(probe) }

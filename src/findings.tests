@@ -13,7 +13,11 @@ fn star(probes: [Probe], size: Size) -> Topology {
 }
 
 // Probe n is named pn. Unasked probes have the given prospect.
-fn lines_for(results: [(List<LinkId>, Status)], unasked: Prospect = :available) -> List<Text> {
+fn lines_for(
+  results: [(List<LinkId>, Status)],
+  unasked: Prospect = :available,
+  detail: Detail = :full,
+) -> List<Text> {
   topology = star(probes_over(results.map(result => result.0)), 200)
   prospects = results.map(result => match result.1 {
     :unasked => unasked
@@ -21,7 +25,7 @@ fn lines_for(results: [(List<LinkId>, Status)], unasked: Prospect = :available) 
     :passed | :failed => :reported
   })
 
-  describe(topology, results.map(result => result.1), prospects, :full)
+  describe(topology, results.map(result => result.1), prospects, detail)
     .lines()
     .map(line => "{line.trim()}")
 }
@@ -107,6 +111,28 @@ test "a long list of explanations is counted, and a search that was cut short is
   expect lines_for(ring(7))[6] == "Or 2 other explanations of the same size."
   expect lines_for(ring(199))
     .has("The search was cut short, so there may be more of the same size.")
+}
+
+test "a sixth explanation is counted, and its links are among the other suspects" {
+  // Link 0 and any one of links 1 to 6 explain it all. Each has a clue that sets it apart.
+  spokes: List<(List<LinkId>, Status)> = List.filled_by(6, at => ([0, at + 1], :failed))
+  lines = lines_for(spokes + [([1, 2, 3, 4, 5, 6], :failed)])
+  expect lines[5..8]
+    == ["Or: hub~0 and hub~5", "Or 1 other explanation of the same size.", "Other suspects: hub~6"]
+}
+
+test "even a brief page names every suspect, and every result that contradicts a failure" {
+  links: List<LinkId> = List.filled_by(60, link => link)
+  names = links.map(link => "hub~{link}").join(", ")
+  words = lines_for([(links + [98], :failed), ([98, 99], :failed)], detail: :brief).join(" ")
+  expect words.contains("Likely broken: hub~98 Other suspects: {names}, hub~99 Explains")
+  expect words.contains("No available probe can tell apart: {names} No")
+  expect lines_for([(links, :failed)], detail: :brief).join(" ").contains("one of {names} Explains")
+
+  passes: List<(List<LinkId>, Status)> = links.map(link => ([link], :passed))
+  expect lines_for(passes + [(links, :failed)], detail: :brief)
+    .join(" ")
+    .ends_with("on paths that passed: {links.map(link => "p{link}").join(", ")}")
 }
 
 test "a tangle that's too hard to search still gets an explanation, with a warning" {

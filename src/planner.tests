@@ -27,6 +27,17 @@ test "it waits for a probe that's under way, but only for that fault" {
   expect plan([[0, 1], [2, 3]], [([0], :available), ([1], :available), ([2], :available)]) == [2, 4]
 }
 
+test "a probe that crosses two faults is the only one under way for either" {
+  // Probe 2 passes in 9 cases of 16, which is nearer to even than the others' 3 of 4.
+  faults_apart: List<List<LinkId>> = [[0, 1, 2, 3], [4, 5, 6, 7]]
+  expect plan(faults_apart, [([0, 4], :available), ([1], :available), ([5], :available)]) == [2]
+  expect plan(faults_apart, [([0, 4], :awaited), ([1], :available), ([5], :available)]) == []
+}
+
+test "of two probes that are as telling, it asks for the shorter" {
+  expect plan([[0, 1]], [([0, 7, 8], :available), ([0, 7], :available)]) == [2]
+}
+
 test "it tests a lone smallest explanation against a larger one" {
   // Link 0 would explain both failures, and so would 1 and 2 together.
   expect plan([[0, 1], [0, 2]], [([0, 3], :available), ([1], :available)]) == [3]
