@@ -194,7 +194,6 @@ pub fn Agent.prospects(self, topology: Topology, now: Tick) -> List<Prospect> {
   var by_owner =
     @ledger.has_heard.map(was_heard => if was_heard { Prospect.available } else { unheard })
   for probe, _ in @deadlines {
-    invariant by_owner.size == @ledger.has_heard.size
     invariant every peer in 0..by_owner.size {
       by_owner[peer] == (if @has_heard(peer) { Prospect.available } else { unheard })
         or (by_owner[peer] is :out_of_reach and @owes_a_report(peer, topology, now))

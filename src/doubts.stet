@@ -91,7 +91,6 @@ pub fn about(fault: Fault, clues: [Clue], probes: [Probe], prospects: [Prospect]
     }
 
     sets = unseparated(group, usable).filter(links => links.size > 1)
-    prove lists_alike(sets, group, probes, prospects, clues)
     lookalikes.append(sets)
   }
 

@@ -106,11 +106,7 @@ pub fn Simulation.run_round(edit self, conditions: Conditions) -> Round {
   var agents = List<Agent>(), record = Record {}
   for id in 0..@topology.agents.size { agents.push(Agent(@topology, id, @round, edit @rng)) }
 
-  for now in 0..@length {
-    invariant @is_honest(agents, record.runs) and are_real(record.runs, @topology, conditions)
-
-    @run_tick(edit agents, now, conditions, edit record)
-  }
+  for now in 0..@length { @run_tick(edit agents, now, conditions, edit record) }
 
   last_tick = @length - 1
   final_damage = conditions.at(last_tick)

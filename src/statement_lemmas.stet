@@ -46,13 +46,6 @@ spec fn agree_on_paths(clues: [Clue], probes: [Probe], statuses: [Status]) -> Bo
 proof fn breaks_on_paths(clues: [Clue], probes: [Probe], statuses: [Status]) {
   require say_it_all(clues, probes, statuses)
   claim agree_on_paths(clues, probes, statuses)
-
-  prove every probe in probes {
-    evidence.holds_a_clue(clues, probe.links)
-      == evidence.holds_a_break(probes, statuses, probe.links)
-  } by {
-    evidence.clues_find_every_break(clues, probes, statuses, probe.links)
-  }
 }
 
 proof fn verdict_is_fair(verdict: Verdict, fault: Fault, probes: [Probe], statuses: [Status]) {

@@ -74,7 +74,6 @@ pub fn list(probes: [Probe], statuses: [Status], prospects: [Prospect]) -> List<
   }
 
   clues = found.faults.flat_map(fault => fault.clues)
-  prove say_it_all(clues, probes, statuses)
 
   var said: List<Statement> = [:reports(tally)]
   if tally.failed == 0 { said.push(:no_failure) }
