@@ -125,6 +125,13 @@ fn Agent.picks(self, topology: Topology, now: Tick) -> List<ProbeId> {
       and planner.is_worth_running(topology.probes[id], topology.probes, @ledger.statuses)
   }
 
+  // The planner is given every clue, and none of its picks is dropped.
+  claim if evidence.gather(topology.probes, @ledger.statuses) returns found
+      and @prospects(topology, now) returns hopes
+      and planner.next_probes(topology.probes, found.clues, hopes) returns best {
+    result == best
+  }
+
   clues = evidence.gather(topology.probes, @ledger.statuses).clues
   picks = planner.next_probes(topology.probes, clues, @prospects(topology, now))
   prove every id in picks {

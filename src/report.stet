@@ -37,6 +37,12 @@ pub fn describe(topology: Topology, round: Round, detail: Detail) -> Text {
 }
 
 fn findings_of(agent: Agent, topology: Topology, round: Round, detail: Detail) -> Text {
+  // It's drawn from the agent's own reports, and from what it could still hope for at the end.
+  claim if agent.prospects(topology, round.last_tick) returns hopes
+      and findings.describe(topology, agent.ledger.statuses, hopes, detail) returns text {
+    result == text
+  }
+
   prospects = agent.prospects(topology, round.last_tick)
   findings.describe(topology, agent.ledger.statuses, prospects, detail)
 }

@@ -152,7 +152,6 @@ fn failures_of(fault: Fault) -> List<ProbeId> {
 
 fn verdict_on(fault: Fault) -> Verdict {
   proved require is_explained(fault)
-
   claim names_the_suspects(result, fault)
   claim covers_each(result, fault.clues)
 
