@@ -31,6 +31,8 @@
 - The most telling probe is the one nearest to even odds of passing, with each smallest explanation
   taken to be as likely as any other. Probing goes on while any available probe could tell two
   explanations apart, even if one of them needs more broken links.
+- "No available probe can narrow this down" is only said under "Likely broken". Under "at least one
+  of", the list of links that can't be told apart says as much.
 - A failure that several faults would explain is listed under one of them.
 - The search for the smallest explanations has a fixed budget for each fault. If that runs out, the
   diagnosis still explains every failure, and says that the search was cut short.

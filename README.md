@@ -59,34 +59,70 @@ both. Ticks count from 0, and an outage is over at its `until` tick.
 
 ## What's proved
 
-For any paths and any reports that an agent holds:
+The proofs begin with a scenario that has been read, and end at the statements of each diagnosis:
+which links and probes it names, and as what. They're about the calls that return.
 
-- A link on a path that was reported to work is never blamed, or even suspected.
-- Every reported failure is either explained by each explanation offered for its fault, or named
-  with successful probes that between them cross all of its links.
-- Only a report of a failure counts as one. Waiting and planning never turn silence into a result.
-- An agent starts each round with no results, and gossip from another round changes none of them.
-- If the reports all come from one fixed set of dead links, then however many are missing, a link
-  that's called broken is dead, so is one of each "at least one of", and no contradiction is named.
-- Links are only listed as impossible to tell apart if every probe that the agent counts as
-  available crosses all of them, crosses none, or is bound to fail anyway.
-- The planner only picks an available probe that crosses a suspect and isn't bound to fail.
+**What reaches an agent,** whatever is lost, late, stopped or blocked:
+
+- Every result that it holds comes from a run of that probe in that round, and is what the damage in
+  that tick called for. So silence never becomes a failure, and rounds don't mix.
+- In a tick when it's stopped, nothing that it knows changes.
+
+**What a diagnosis says,** for any paths and any reports:
+
+- A link on a path that was reported to work is never blamed, or even suspected. Every suspect is on
+  a path that was reported to fail.
+- Every reported failure is either listed under a fault and explained by each explanation shown for
+  it, or named with successful probes that between them cross all of its links.
+- Only a report of a failure is counted or listed as one. The reports that were due and are missing
+  are those listed as never having arrived.
+- If links are only down for whole rounds and no probe is blocked, then however many reports are
+  missing, a link that's called "Broken" is dead, so is one of each "at least one of", and no
+  contradiction is named. "Likely broken" has no such promise.
+- Links are only listed as impossible to tell apart if every probe that's available or awaited
+  crosses all of them, crosses none, or is bound to fail anyway. Two suspects of a fault are always
+  listed together if that's so of them and they're on just the same failed paths.
+- The probes that "could narrow it down" are just those that cross one of the fault's suspects and
+  aren't bound to fail. "No available probe can narrow this down" is only said if all of them are
+  out of reach.
+- No statement is dropped on the way to the text, and the text of each running agent's diagnosis is
+  in the round's report.
+
+**What an agent asks for:**
+
+- Only a probe that's available, isn't bound to fail, and crosses an uncleared link of a failed
+  path. When it plans, it asks for just the probes that the planner picks, and no other code asks
+  for any.
+- A probe is available just when it isn't yet asked for, its owner has been heard from, and its
+  owner has no report overdue. It's only out of reach if its owner has a report overdue, or still
+  hasn't been heard from when the wait for first word is over.
 
 ## What's only tested
 
-- That the explanations are the smallest and none is missed, that the planner picks a probe when one
-  would help, and that its first pick splits the explanations most evenly. These are compared with a
+- The words of each statement, and their wrapping. Tests read the text back, and compare it with a
   model that tries every set of broken links.
-- Which probes an agent counts as available, and that all the lookalike links are listed.
-- The simulator, on random networks: agents only hold results of probes that really ran in that
-  round, and under steady damage those that can reach each other agree and finish probing.
-- Reading scenarios, and putting diagnoses into words.
-- That the program finishes without a panic. The proofs are about the calls that return.
+- Against that model too: that the explanations are the smallest and none is missed, that the
+  suspects are just the links that some explanation needs, that the reports in hand don't separate
+  the lookalikes, and that no other lookalikes are missed.
+- That the planner picks a probe when one would help, that its first pick splits the explanations
+  most evenly, and that an agent loses nothing by planning only after news or a deadline.
+- That an agent's waits last 15 ticks, and that news does reach an agent that's in touch.
+- How failures are split into faults, and that "Broken" is said where one failure settles a fault.
+- That every agent is named once in a round's report, over its own diagnosis or as stopped, and when
+  a diagnosis is marked "Partial".
+- The gossip's routes, loss and delay, and that a stopped agent sends nothing. On random trees,
+  rings and meshes under steady damage, agents that are in touch agree and finish probing.
+- Reading scenarios, "What happened", writing the report out, and the exit codes.
+- That the program finishes without a panic.
+
+Indexes, and that a probe's result is only recorded while it's requested, are checked as the program
+runs. None of the rules above depends on the program checking its own answer.
 
 A round of 100 agents and 10,000 failed checks takes under ten seconds (test/large.sh).
 
 ## The code
 
 src/agent.stet has the rules that each node follows, and src/ledger.stet what it gossips.
-src/diagnosis.stet and src/planner.stet do its reasoning. src/network.stet and src/simulation.stet
-are the world around it.
+src/diagnosis.stet and src/planner.stet do its reasoning. src/statements.stet decides what a
+diagnosis says, src/meaning.stet defines when that's true, and src/findings.stet has the wording.
+src/network.stet and src/simulation.stet are the world around it.
