@@ -111,3 +111,18 @@ test "a reader that goes away ends the tool with 141" with scenarios {
     expect process.wait_for_exit(1m) == 141
   })
 }
+
+test "fifty failed checks are settled by the one probe that tries just the dead link"
+    with scenarios {
+  var text = "link core edge\nagent core\nspare uplink core edge\n"
+  for n in 0..50 {
+    text.add("link office{n} core\nlink edge service{n}\nagent office{n}\n")
+    text.add("check c{n} office{n} core edge service{n}\nspare near{n} office{n} core\n")
+  }
+
+  with_tool(() => {
+    output = run_command("", input: text + "round\ndown core edge").stdout
+    expect output.contains("\n    Broken: core~edge\n")
+    expect output.count("on request") == 1 and output.contains("core ran uplink on request")
+  })
+}
