@@ -1,3 +1,4 @@
+import random
 import ./ledger { Status }
 import ./worlds { World, is_cut, probes_over }
 
@@ -43,6 +44,10 @@ test "it tests a lone smallest explanation against a larger one" {
   expect plan([[0, 1], [0, 2]], [([0, 3], :available), ([1], :available)]) == [3]
 }
 
+fn all_in_reach(statuses: [Status]) -> List<Prospect> {
+  statuses.map(status => if status is :passed | :failed { Prospect.reported } else { :available })
+}
+
 fn splits(probe: Probe, explanations: [List<LinkId>]) -> Int {
   cut = explanations.count(down => is_cut(probe, down))
   min(cut, explanations.size - cut)
@@ -59,13 +64,7 @@ test "a probe is telling just when two explanations disagree about its result" (
 test "no probe splits the smallest explanations more evenly than the first choice" (seed: Int) {
   world = World(seed)
   clues = evidence.gather(world.probes, world.statuses).clues
-  prospects = world.statuses.map(status => if status is :passed | :failed {
-    Prospect.reported
-  } else {
-    :available
-  })
-
-  chosen = next_probes(world.probes, clues, prospects)
+  chosen = next_probes(world.probes, clues, all_in_reach(world.statuses))
   expect chosen.is_empty()
     == telling_probes(world.probes, faults.suspects_of(clues), clues).is_empty()
 
@@ -74,4 +73,50 @@ test "no probe splits the smallest explanations more evenly than the first choic
   expect world.probes.all(
     probe => splits(probe, explanations) <= splits(world.probes[first], explanations)
   )
+}
+
+const longest_path = 9
+
+// Fifty routes cross a backbone of links 0 to 2. Each has up to three links before it and three
+// after, which it may share with others. A few have no check, and some of the ways to stop short on
+// a route are spare probes. Returns the paths of the checks and of the spares.
+fn wide_network(edit rng: random.Rng) -> (List<List<LinkId>>, List<List<LinkId>>) {
+  variety = [5, 1000][rng.below(2)]
+  shares = List.filled_by(3, _ => [0.03, 0.3, 1.0][rng.below(3)])
+  var checks = List<List<LinkId>>(), spares = List<List<LinkId>>()
+  for _ in 0..50 {
+    head: List<LinkId> = List.filled_by(rng.between(1, 3), at => 3 + at + 6 * rng.below(variety))
+    tail: List<LinkId> = List.filled_by(rng.between(1, 3), at => 6 + at + 6 * rng.below(variety))
+    route = head + [0, 1, 2] + tail
+    if rng.chance(0.9) { checks.push(route) }
+    for size in 1..route.size {
+      share = shares[if size <= head.size { 0 } else if size <= head.size + 3 { 1 } else { 2 }]
+      if rng.chance(share) { spares.push(route[..size]) }
+    }
+  }
+
+  (checks, spares)
+}
+
+fn suspects_after(probes: [Probe], statuses: [Status]) -> List<List<LinkId>> {
+  evidence.gather(probes, statuses).clues.map(clue => clue.suspects.sorted())
+}
+
+test "however many checks a dead link fails, a path's worth of probes finds what all of them would" (
+  seed: Int,
+) {
+  var rng = random.new(seed)
+  (checks, spares) = wide_network(edit rng)
+  probes = probes_over(checks + spares)
+  dead: LinkId = rng.below(3)
+  results = probes.map(probe => if is_cut(probe, [dead]) { Status.failed } else { :passed })
+  [culprits] = suspects_after(probes, results) else return
+
+  var statuses = results[..checks.size] + List.filled(spares.size, Status.unasked)
+  for _ in 0..longest_path {
+    clues = evidence.gather(probes, statuses).clues
+    for id in next_probes(probes, clues, all_in_reach(statuses)) { statuses[id] = results[id] }
+  }
+
+  expect suspects_after(probes, statuses) == [culprits]
 }
