@@ -29,8 +29,9 @@
   that could narrow it down is awaited, so a very tangled fault can outlast the round. The diagnosis
   then says so.
 - The most telling probe is the one nearest to even odds of passing, with each smallest explanation
-  taken to be as likely as any other. Probing goes on while any available probe could tell two
-  explanations apart, even if one of them needs more broken links.
+  taken to be as likely as any other. Among equals, it's the one that comes nearest to proving a
+  smallest explanation right. Probing goes on while any available probe could tell two explanations
+  apart, even if one of them needs more broken links.
 - "No available probe can narrow this down" is only said under "Likely broken". Under "at least one
   of", the list of links that can't be told apart says as much.
 - A failure that several faults would explain is listed under one of them.

@@ -106,6 +106,7 @@ which links and probes it names, and as what. They're about the calls that retur
   the lookalikes, and that no other lookalikes are missed.
 - That the planner picks a probe when one would help, that its first pick splits the explanations
   most evenly, and that an agent loses nothing by planning only after news or a deadline.
+- That when the probes can settle a dead link, it takes only a few of them, however many checks fail.
 - That an agent's waits last 15 ticks, and that news does reach an agent that's in touch.
 - How failures are split into faults, and that "Broken" is said where one failure settles a fault.
 - That every agent is named once in a round's report, over its own diagnosis or as stopped, and when
@@ -123,6 +124,6 @@ A round of 100 agents and 10,000 failed checks takes under ten seconds (test/lar
 ## The code
 
 src/agent.stet has the rules that each node follows, and src/ledger.stet what it gossips.
-src/diagnosis.stet and src/planner.stet do its reasoning. src/statements.stet decides what a
-diagnosis says, src/meaning.stet defines when that's true, and src/findings.stet has the wording.
-src/network.stet and src/simulation.stet are the world around it.
+src/diagnosis.stet, src/planner.stet and src/forecast.stet do its reasoning. src/statements.stet
+decides what a diagnosis says, src/meaning.stet defines when that's true, and src/findings.stet has
+the wording. src/network.stet and src/simulation.stet are the world around it.

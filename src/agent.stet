@@ -128,17 +128,17 @@ fn Agent.picks(self, topology: Topology, now: Tick) -> List<ProbeId> {
   // The planner is given every clue, and none of its picks is dropped.
   claim if evidence.gather(topology.probes, @ledger.statuses) returns found
       and @prospects(topology, now) returns hopes
-      and planner.next_probes(topology.probes, found.clues, hopes) returns best {
+      and planner.next_probes(topology.probes, found, hopes) returns best {
     result == best
   }
 
-  clues = evidence.gather(topology.probes, @ledger.statuses).clues
-  picks = planner.next_probes(topology.probes, clues, @prospects(topology, now))
+  gathered = evidence.gather(topology.probes, @ledger.statuses)
+  picks = planner.next_probes(topology.probes, gathered, @prospects(topology, now))
   prove every id in picks {
     not evidence.holds_a_break(topology.probes, @ledger.statuses, topology.probes[id].links)
   } by {
     evidence.clues_find_every_break(
-      clues,
+      gathered.clues,
       topology.probes,
       @ledger.statuses,
       topology.probes[id].links,

@@ -1,6 +1,7 @@
 // Chooses the probes to ask for next.
-import ./evidence { Clue, crosses, has_failed, holds_a_break, is_on_passed_path }
+import ./evidence { Clue, Evidence, crosses, has_failed, holds_a_break, is_on_passed_path }
 import ./faults { Fault }
+import ./forecast { Forecast }
 import ./ledger { Status }
 import ./subsets
 import ./topology { LinkId, Probe, ProbeId }
@@ -61,19 +62,19 @@ fn index_clues(clues: [Clue]) -> subsets.Index {
 }
 
 // Returns the most telling probes, best first.
-pub fn next_probes(probes: [Probe], clues: [Clue], prospects: [Prospect]) -> List<ProbeId> {
+pub fn next_probes(probes: [Probe], found: Evidence, prospects: [Prospect]) -> List<ProbeId> {
   require prospects.size == probes.size
   claim every id in result {
     id < probes.size
       and prospects[id] is :available
-      and may_pass(probes[id], clues)
-      and any clue in clues {
+      and may_pass(probes[id], found.clues)
+      and any clue in found.clues {
         any link in probes[id].links { clue.suspects.has(link) }
       }
   }
 
-  telling = telling_probes(probes, faults.suspects_of(clues), clues)
-  one_per_fault(telling, probes, faults.split(clues), prospects)
+  telling = telling_probes(probes, faults.suspects_of(found.clues), found.clues)
+  one_per_fault(telling, probes, found, prospects)
 }
 
 // Each fault has one probe under way at a time, since its result decides which is best next, but
@@ -81,11 +82,12 @@ pub fn next_probes(probes: [Probe], clues: [Clue], prospects: [Prospect]) -> Lis
 fn one_per_fault(
   telling: [ProbeId],
   probes: [Probe],
-  clusters: [List<Clue>],
+  found: Evidence,
   prospects: [Prospect],
 ) -> List<ProbeId> {
   claim every id in result { telling.has(id) and prospects.get(id) is some(:available) }
 
+  clusters = faults.split(found.clues)
   cluster_of = index_suspects(clusters)
   var busy = Set<Size>(), candidates = List<Candidate>()
   for probe in telling {
@@ -101,10 +103,12 @@ fn one_per_fault(
     }
   }
 
-  // Ranking is the slow part, so it's only done for the faults that are ready for another probe.
+  // Ranking is the slow part, so it's only done when a fault is ready for another probe.
   candidates.retain(candidate => not busy.has_any(candidate.crossed))
+  if candidates.is_empty() { return [] }
+
   var chosen = List<ProbeId>()
-  for candidate in ranked(candidates, probes, clusters) {
+  for candidate in ranked(candidates, probes, found, clusters, prospects) {
     if busy.has_any(candidate.crossed) { continue }
     busy.add_all(candidate.crossed)
     chosen.push(candidate.probe)
@@ -128,37 +132,47 @@ data Candidate {
 }
 
 // The best probe is the one nearest to even odds, which rules out half of the smallest explanations
-// whichever way it goes. Of two that are as near, the likelier to pass is better, since a pass
-// clears links for good. After that, the shorter one brings in fewer new suspects.
-fn ranked(candidates: [Candidate], probes: [Probe], clusters: [List<Clue>]) -> List<Candidate> {
+// whichever way it goes. Of two that are as near, the better one comes closer to settling a fault.
+// After that comes the likelier to pass, since a pass clears links for good, and then the shorter.
+fn ranked(
+  candidates: [Candidate],
+  probes: [Probe],
+  found: Evidence,
+  clusters: [List<Clue>],
+  prospects: [Prospect],
+) -> List<Candidate> {
   claim every candidate in result {
     any given in candidates { given.probe == candidate.probe }
   }
 
-  var odds = Map<Size, Odds>(), chances = Map<ProbeId, F64>()
-  for candidate in candidates {
-    var chance_to_pass = 1.0
-    for at in candidate.crossed {
-      if not odds.has(at) { odds[at] = Odds(faults.explain(clusters[at])) }
-      chance_to_pass *= odds[at].chance_to_avoid(probes[candidate.probe].links)
-    }
-
-    chances[candidate.probe] = chance_to_pass
+  explained = clusters.map(cluster => faults.explain(cluster))
+  odds = explained.map(fault => Odds(fault))
+  var in_reach = List<read Probe>()
+  for id, prospect in prospects {
+    if prospect is :available | :awaited { in_reach.push(probes[id]) }
   }
 
-  candidates.sorted_by(candidate => {
-    chance = chances[candidate.probe]
-    ((chance - 0.5).abs(), -chance, probes[candidate.probe].links.size)
+  forecast = Forecast(found, explained, in_reach)
+  ranks = Map.of(candidates, candidate => {
+    probe = probes[candidate.probe]
+    var chance = 1.0
+    for at in candidate.crossed { chance *= odds[at].chance_to_avoid(probe.links) }
+    (
+      candidate.probe,
+      ((chance - 0.5).abs(), forecast.outlook_after(probe), -chance, probe.links.size),
+    )
   })
+
+  candidates.sorted_by(candidate => ranks[candidate.probe])
 }
 
 // Every smallest set of links that explains a fault is taken to be as likely as any other.
 type Odds {
-  fault: Fault,
+  fault: read Fault,
   weights: List<F64>,  // by explanation, in proportion to how many sets of links it stands for
 }
 
-fn Odds.new(take fault: Fault) -> Odds {
+fn Odds.new(fault: Fault) -> Odds {
   // The counts themselves could be too large for a float.
   logs = fault.explanations.map(
     explanation => explanation.sum(group => F64(fault.groups[group].size).ln())

@@ -7,7 +7,7 @@ fn plan(failed: [List<LinkId>], others: [(List<LinkId>, Prospect)]) -> List<Prob
   probes = probes_over(failed + others.map(other => other.0))
   statuses = List.filled(failed.size, Status.failed) + List.filled(others.size, Status.unasked)
   prospects = List.filled(failed.size, Prospect.reported) + others.map(other => other.1)
-  next_probes(probes, evidence.gather(probes, statuses).clues, prospects)
+  next_probes(probes, evidence.gather(probes, statuses), prospects)
 }
 
 test "it asks for the probe that halves the suspects" {
@@ -63,10 +63,10 @@ test "a probe is telling just when two explanations disagree about its result" (
 
 test "no probe splits the smallest explanations more evenly than the first choice" (seed: Int) {
   world = World(seed)
-  clues = evidence.gather(world.probes, world.statuses).clues
-  chosen = next_probes(world.probes, clues, all_in_reach(world.statuses))
+  found = evidence.gather(world.probes, world.statuses)
+  chosen = next_probes(world.probes, found, all_in_reach(world.statuses))
   expect chosen.is_empty()
-    == telling_probes(world.probes, faults.suspects_of(clues), clues).is_empty()
+    == telling_probes(world.probes, faults.suspects_of(found.clues), found.clues).is_empty()
 
   first = chosen.first() else return
   explanations = world.smallest_explanations()
@@ -114,8 +114,8 @@ test "however many checks a dead link fails, a path's worth of probes finds what
 
   var statuses = results[..checks.size] + List.filled(spares.size, Status.unasked)
   for _ in 0..longest_path {
-    clues = evidence.gather(probes, statuses).clues
-    for id in next_probes(probes, clues, all_in_reach(statuses)) { statuses[id] = results[id] }
+    found = evidence.gather(probes, statuses)
+    for id in next_probes(probes, found, all_in_reach(statuses)) { statuses[id] = results[id] }
   }
 
   expect suspects_after(probes, statuses) == [culprits]
