@@ -126,3 +126,30 @@ test "fifty failed checks are settled by the one probe that tries just the dead 
     expect output.count("on request") == 1 and output.contains("core ran uplink on request")
   })
 }
+
+// b's probe would tell the two links apart, and gossip between a and b gets through.
+const two_uplinks = """
+  link a b
+  link a hub
+  link b hub
+  link hub web
+  agent a
+  agent b
+  check a-web a hub web
+  spare b-web b hub web
+  round
+    down a hub
+
+  """
+
+test "an agent that has just woken doesn't give up on a peer that it has hardly waited for"
+    with scenarios {
+  // In the first case a hasn't heard from b yet, and in the second it has asked for b's probe.
+  stops =
+    each("stop a until 118\nstop b until 119", "stop a from 2 until 119\nstop b from 2 until 119")
+  with_tool(() => {
+    output = run_command("", input: two_uplinks + stops).stdout
+    expect not output.contains("No available probe") and not output.contains("out of reach")
+    expect output.contains("Could narrow it down, but the round ended first: b-web\n")
+  })
+}
