@@ -95,3 +95,31 @@ test "when the damage moves between rounds, no round's report sends anyone to a 
     }
   }
 }
+
+test "an agent gives up on a probe only after running for 15 ticks, whenever it was stopped" (
+  seed: Int,
+) {
+  var rng = random.new(seed)
+  topology = random_topology(each(Shape.all), edit rng)
+  var conditions = Conditions { ..with_dead(random_links(topology, edit rng)), loss: each(30, 100) }
+  for _ in 0..2 * topology.agents.size {
+    from = if rng.chance(0.3) { 0 } else { rng.below(10) }
+    trouble: damage.Trouble = :stopped(rng.below(topology.agents.size))
+    conditions.outages.push(Outage { trouble, from, until: rng.between(10, 39) })
+  }
+
+  var simulation = Simulation(topology, 40, seed)
+  ticks: List<agent.Tick> = List.filled_by(40, now => now)
+  for section in read_report(topology, simulation.run_round(conditions)).0 {
+    for id in section.agents {
+      ticks_run = ticks.count(now => not conditions.at(now).is_stopped(id))
+      for fault in section.printed.faults {
+        if ticks_run <= 15 {
+          expect fault.out_of_reach.is_empty()
+        } else if conditions.loss == 100 {
+          expect fault.unfinished.all(probe => topology.probes[probe].owner == id)
+        }
+      }
+    }
+  }
+}
