@@ -24,7 +24,8 @@
 - Gossip between two agents takes one fixed shortest route, and is lost if a link of it is down as
   it's sent. News only gets around a dead link by way of other agents.
 - An agent waits 15 ticks for a report, or to hear from a peer at all. After that the peer's probes
-  aren't available, until the report or its gossip does arrive.
+  aren't available, until the report or its gossip does arrive. Ticks when the waiting agent is
+  stopped don't count.
 - Failures whose suspects overlap make one fault. An agent asks for no probe of a fault while another
   that could narrow it down is awaited, so a very tangled fault can outlast the round. The diagnosis
   then says so.

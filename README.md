@@ -107,7 +107,7 @@ which links and probes it names, and as what. They're about the calls that retur
 - That the planner picks a probe when one would help, that its first pick splits the explanations
   most evenly, and that an agent loses nothing by planning only after news or a deadline.
 - That when the probes can settle a dead link, it takes only a few of them, however many checks fail.
-- That an agent's waits last 15 ticks, and that news does reach an agent that's in touch.
+- That an agent's waits last for 15 ticks of running, and that news does reach one that's in touch.
 - How failures are split into faults, and that "Broken" is said where one failure settles a fault.
 - That every agent is named once in a round's report, over its own diagnosis or as stopped, and when
   a diagnosis is marked "Partial".

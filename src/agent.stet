@@ -1,18 +1,13 @@
 // The rules that each agent follows. An agent sees the map, its own probes' results, the gossip
-// that reaches it and the time. It never sees the damage or another agent's state.
+// that reaches it and its own clock. It never sees the damage or another agent's state.
 //
-// In each tick, its host passes it the gossip that arrived, runs its due probes, lets it plan, and
-// sends its ledger to its next peers.
+// In each tick that it's running, its host passes it the gossip that arrived, moves its clock on,
+// runs its due probes, lets it plan, and sends its ledger to its next peers.
 import random
 import ./evidence
 import ./ledger { Ledger, Status, same_results }
 import ./planner { Prospect }
 import ./topology { AgentId, ProbeId, Topology }
-
-pub const max_tick = 1 << 32  // It only keeps sums of ticks from overflowing.
-
-// Counts from 0 in each round.
-pub type Tick = Int where 0 <= it <= max_tick
 
 // How many peers an agent gossips to in a tick.
 const fanout = 3
@@ -26,6 +21,7 @@ const patience = 15
 pub type Agent {
   pub readonly id: AgentId,
   pub readonly ledger: Ledger,
+  now: Int = -1,  // 0 in its first tick. Time that it spends stopped isn't time spent waiting.
   peers: Deque<AgentId>,  // The one that has gone longest without gossip is first.
   deadlines: Map<ProbeId, Int> = Map(),  // for the requests that it has known of
   next_plan: Int? = 0,  // Planning again is pointless until there's news, or a deadline passes.
@@ -44,6 +40,8 @@ pub fn Agent.new(topology: Topology, id: AgentId, round: Int, edit rng: random.R
   for peer in others { peers.push_back(peer) }
   Agent { id, ledger: Ledger(topology, id, round), peers }
 }
+
+pub fn Agent.begin_tick(edit self) { @now += 1 }
 
 pub fn Agent.receive(edit self, gossip: Ledger) {
   claim @ledger.round == old @ledger.round and @ledger.statuses.size == old @ledger.statuses.size
@@ -89,7 +87,7 @@ pub fn Agent.record(edit self, probe: ProbeId, has_passed: Bool) {
 }
 
 // Asks for the most telling probes. The requests go out with its gossip.
-pub fn Agent.plan(edit self, topology: Topology, now: Tick) {
+pub fn Agent.plan(edit self, topology: Topology) {
   // However long it has waited, silence doesn't become a result.
   claim same_results(old @ledger.statuses, @ledger.statuses) and @ledger.round == old @ledger.round
 
@@ -97,43 +95,43 @@ pub fn Agent.plan(edit self, topology: Topology, now: Tick) {
   claim every id in 0..@ledger.statuses.size {
     if @ledger.statuses[id] != (old @ledger.statuses)[id] {
       @ledger.statuses[id] is :requested
-        and (old self).can_ask_for(id, topology, now)
+        and (old self).can_ask_for(id, topology)
         and planner.is_worth_running(topology.probes[id], topology.probes, old @ledger.statuses)
     }
   }
 
   // When it's time to plan, it asks for just the probes that the planner picks.
-  claim if (old self).is_time_to_plan(now) and (old self).picks(topology, now) returns picks {
+  claim if (old self).is_time_to_plan() and (old self).picks(topology) returns picks {
     every id in 0..@ledger.statuses.size {
       (@ledger.statuses[id] != (old @ledger.statuses)[id]) == picks.has(id)
     }
   }
 
-  if not @is_time_to_plan(now) { return }
+  if not @is_time_to_plan() { return }
 
-  for probe in @picks(topology, now) { @ledger.request(probe) }
-  @next_plan = start_waiting(edit @deadlines, @ledger, now)
+  for probe in @picks(topology) { @ledger.request(probe) }
+  @next_plan = start_waiting(edit @deadlines, @ledger, @now)
 }
 
-fn Agent.is_time_to_plan(self, now: Tick) -> Bool { @next_plan is some(due) and due <= now }
+fn Agent.is_time_to_plan(self) -> Bool { @next_plan is some(due) and due <= @now }
 
-fn Agent.picks(self, topology: Topology, now: Tick) -> List<ProbeId> {
+fn Agent.picks(self, topology: Topology) -> List<ProbeId> {
   claim topology.probes.size == @ledger.statuses.size
   claim every id in result {
     id < topology.probes.size
-      and @can_ask_for(id, topology, now)
+      and @can_ask_for(id, topology)
       and planner.is_worth_running(topology.probes[id], topology.probes, @ledger.statuses)
   }
 
   // The planner is given every clue, and none of its picks is dropped.
   claim if evidence.gather(topology.probes, @ledger.statuses) returns found
-      and @prospects(topology, now) returns hopes
+      and @prospects(topology) returns hopes
       and planner.next_probes(topology.probes, found, hopes) returns best {
     result == best
   }
 
   gathered = evidence.gather(topology.probes, @ledger.statuses)
-  picks = planner.next_probes(topology.probes, gathered, @prospects(topology, now))
+  picks = planner.next_probes(topology.probes, gathered, @prospects(topology))
   prove every id in picks {
     not evidence.holds_a_break(topology.probes, @ledger.statuses, topology.probes[id].links)
   } by {
@@ -149,7 +147,7 @@ fn Agent.picks(self, topology: Topology, now: Tick) -> List<ProbeId> {
 }
 
 // Gives each new request a deadline, and returns the next one that's still to come.
-fn start_waiting(edit deadlines: Map<ProbeId, Int>, ledger: Ledger, now: Tick) -> Int? {
+fn start_waiting(edit deadlines: Map<ProbeId, Int>, ledger: Ledger, now: Int) -> Int? {
   var upcoming = List<Int>()
   if now < patience { upcoming.push(patience) }  // for hearing from the other agents at all
   for probe, status in ledger.statuses {
@@ -163,29 +161,29 @@ fn start_waiting(edit deadlines: Map<ProbeId, Int>, ledger: Ledger, now: Tick) -
 
 spec fn Agent.has_heard(self, peer: AgentId) -> Bool { @ledger.has_heard.get(peer) == true }
 
-spec fn Agent.owes_a_report(self, peer: AgentId, topology: Topology, now: Int) -> Bool {
+spec fn Agent.owes_a_report(self, peer: AgentId, topology: Topology) -> Bool {
   any id, deadline in @deadlines {
-    deadline <= now
+    deadline <= @now
       and @ledger.statuses.get(id) is some(:requested)
       and id < topology.probes.size
       and topology.probes[id].owner == peer
   }
 }
 
-spec fn Agent.can_ask_for(self, id: Int, topology: Topology, now: Int) -> Bool {
+spec fn Agent.can_ask_for(self, id: Int, topology: Topology) -> Bool {
   @ledger.statuses.get(id) is some(:unasked)
     and topology.probes.get(id) is some(probe)
     and @has_heard(probe.owner)
-    and not @owes_a_report(probe.owner, topology, now)
+    and not @owes_a_report(probe.owner, topology)
 }
 
 // Another agent is out of reach while it has a report overdue, or if none of its gossip has got
 // here. Early in a round that's no sign of trouble, and its probes are worth waiting for.
-pub fn Agent.prospects(self, topology: Topology, now: Tick) -> List<Prospect> {
+pub fn Agent.prospects(self, topology: Topology) -> List<Prospect> {
   claim result.size == topology.probes.size
   claim every id in 0..result.size {
     (result[id] is :reported) == (@ledger.statuses[id] is :passed | :failed)
-      and (result[id] is :available) == @can_ask_for(id, topology, now)
+      and (result[id] is :available) == @can_ask_for(id, topology)
   }
 
   // A probe is only written off for its owner's silence, since that lets links be called
@@ -193,41 +191,41 @@ pub fn Agent.prospects(self, topology: Topology, now: Tick) -> List<Prospect> {
   claim every id in 0..result.size {
     owner = topology.probes[id].owner
     if result[id] is :out_of_reach {
-      @owes_a_report(owner, topology, now) or (now >= patience and not @has_heard(owner))
+      @owes_a_report(owner, topology) or (@now >= patience and not @has_heard(owner))
     }
   }
 
-  unheard: Prospect = if now < patience { :awaited } else { :out_of_reach }
+  unheard: Prospect = if @now < patience { :awaited } else { :out_of_reach }
   var by_owner =
     @ledger.has_heard.map(was_heard => if was_heard { Prospect.available } else { unheard })
   for probe, _ in @deadlines {
     invariant every peer in 0..by_owner.size {
       by_owner[peer] == (if @has_heard(peer) { Prospect.available } else { unheard })
-        or (by_owner[peer] is :out_of_reach and @owes_a_report(peer, topology, now))
+        or (by_owner[peer] is :out_of_reach and @owes_a_report(peer, topology))
     }
 
     invariant every done, deadline in @deadlines {
       if not _rest.has(done)
-          and deadline <= now
+          and deadline <= @now
           and @ledger.statuses.get(done) is some(:requested) {
         topology.probes.get(done) is some(late) and by_owner.get(late.owner) is some(:out_of_reach)
       }
     }
 
-    if @is_overdue(probe, now) { by_owner[topology.probes[probe].owner] = :out_of_reach }
+    if @is_overdue(probe) { by_owner[topology.probes[probe].owner] = :out_of_reach }
   }
 
   List.filled_by(topology.probes.size, probe => match @ledger.statuses[probe] {
     :passed | :failed => Prospect.reported
-    :requested => if @is_overdue(probe, now) { :out_of_reach } else { :awaited }
+    :requested => if @is_overdue(probe) { :out_of_reach } else { :awaited }
     :unasked => by_owner[topology.probes[probe].owner]
   })
 }
 
-fn Agent.is_overdue(self, probe: ProbeId, now: Tick) -> Bool {
+fn Agent.is_overdue(self, probe: ProbeId) -> Bool {
   @ledger.statuses[probe] is :requested
     and @deadlines.get(probe) is some(deadline)
-    and deadline <= now
+    and deadline <= @now
 }
 
 // The peers to send its ledger to in this tick. It goes on gossiping when it has no news, since it

@@ -18,12 +18,17 @@ fn agent(id: AgentId, topology: Topology = three_agents()) -> Agent {
   Agent(topology, id, 1, edit rng)
 }
 
+fn Agent.plan_at(edit self, tick: Int) {
+  while @now < tick { @begin_tick() }
+  @plan(three_agents())
+}
+
 // Agent 0, once its check has failed and it has heard from the others.
 fn alarmed_agent() -> Agent {
   var alarmed = agent(0)
   alarmed.record(0, false)
   for peer in 1..3 { alarmed.receive(agent(peer).ledger) }
-  alarmed.plan(three_agents(), 0)
+  alarmed.plan_at(0)
   alarmed
 }
 
@@ -41,39 +46,38 @@ test "it waits to hear from the owner of a telling probe, and then does without"
   var alarmed = agent(0)
   alarmed.record(0, false)
   alarmed.receive(agent(2).ledger)
-  alarmed.plan(three_agents(), 0)
+  alarmed.plan_at(0)
   expect alarmed.ledger.statuses == [:failed, :unasked, :unasked, :unasked]
 
-  alarmed.plan(three_agents(), patience)
+  alarmed.plan_at(patience)
   expect alarmed.ledger.statuses == [:failed, :unasked, :unasked, :requested]
 }
 
 test "it doesn't add to a request that another agent has made" {
   var bystander = agent(2)
   bystander.receive(alarmed_agent().ledger)
-  bystander.plan(three_agents(), 1)
+  bystander.plan_at(1)
   expect bystander.ledger.statuses == [:failed, :requested, :unasked, :unasked]
 }
 
 test "when a report is overdue it asks someone else, and doesn't count a failure" {
   var alarmed = alarmed_agent()
-  alarmed.plan(three_agents(), patience - 1)
+  alarmed.plan_at(patience - 1)
   expect alarmed.ledger.statuses == [:failed, :requested, :unasked, :unasked]
 
-  alarmed.plan(three_agents(), patience)
+  alarmed.plan_at(patience)
   expect alarmed.ledger.statuses == [:failed, :requested, :unasked, :requested]
-  expect alarmed.prospects(three_agents(), patience)
-    == [:reported, :out_of_reach, :out_of_reach, :awaited]
+  expect alarmed.prospects(three_agents()) == [:reported, :out_of_reach, :out_of_reach, :awaited]
 }
 
 test "a late report is used, and its sender is asked again" {
   var alarmed = alarmed_agent(), helper = agent(1)
   helper.receive(alarmed.ledger)
   helper.record(1, false)
-  alarmed.plan(three_agents(), patience)
+  alarmed.plan_at(patience)
 
   alarmed.receive(helper.ledger)
-  alarmed.plan(three_agents(), patience + 1)
+  alarmed.plan_at(patience + 1)
   expect alarmed.ledger.statuses == [:failed, :failed, :requested, :requested]
 }
 
@@ -91,18 +95,19 @@ test "planning only when there's news or a deadline asks for what planning in ev
   var rng = random.new(seed)
   topology = random_topology(each(Shape.all), edit rng)
   var agents = List.filled_by(topology.agents.size, id => agent(id, topology))
-  for now in 0..4 * patience {
+  for _ in 0..4 * patience {
     // Gossip is scarce, and agents are often slow to run their probes, so many deadlines pass.
     gossip = copy agents[rng.below(agents.size)].ledger
     agents[rng.below(agents.size)].receive(gossip)
     for edit thrifty in agents {
+      thrifty.begin_tick()
       if rng.chance(0.1) {
         for probe in thrifty.due_probes(topology) { thrifty.record(probe, rng.chance(0.3)) }
       }
 
       var eager = Agent { ..thrifty, next_plan: 0 }
-      eager.plan(topology, now)
-      thrifty.plan(topology, now)
+      eager.plan(topology)
+      thrifty.plan(topology)
       expect thrifty.ledger == eager.ledger and thrifty.deadlines == eager.deadlines
     }
   }

@@ -1,6 +1,10 @@
 // What's really wrong with the simulated network in a round. No agent sees this.
-import ./agent { Tick }
 import ./topology { AgentId, LinkId, ProbeId, Topology }
+
+pub const max_tick = 1 << 32  // It only keeps sums of ticks from overflowing.
+
+// Counts from 0 in each round.
+pub type Tick = Int where 0 <= it <= max_tick
 
 pub type Trouble =
   | down(LinkId)      // It carries neither probes nor gossip.

@@ -9,7 +9,7 @@ import ./topology { Topology }
 pub fn describe(topology: Topology, round: Round, detail: Detail) -> Text {
   // The whole diagnosis of every agent that's running is printed.
   claim every agent in round.running {
-    if findings_of(agent, topology, round, detail) returns text { result.contains(text) }
+    if findings_of(agent, topology, detail) returns text { result.contains(text) }
   }
 
   var page = Page(detail)
@@ -20,7 +20,7 @@ pub fn describe(topology: Topology, round: Round, detail: Detail) -> Text {
 
   // Agents that have the same to say share one diagnosis. It's partial if they're missing reports,
   // which might have cleared some of their suspects.
-  by_findings = round.running.group_by(agent => findings_of(agent, topology, round, detail))
+  by_findings = round.running.group_by(agent => findings_of(agent, topology, detail))
   for text, agents in by_findings {
     title = if agents[0].ledger.statuses.has(:requested) {
       "Partial diagnosis"
@@ -36,14 +36,14 @@ pub fn describe(topology: Topology, round: Round, detail: Detail) -> Text {
   page.text
 }
 
-fn findings_of(agent: Agent, topology: Topology, round: Round, detail: Detail) -> Text {
+fn findings_of(agent: Agent, topology: Topology, detail: Detail) -> Text {
   // It's drawn from the agent's own reports, and from what it could still hope for at the end.
-  claim if agent.prospects(topology, round.last_tick) returns hopes
+  claim if agent.prospects(topology) returns hopes
       and findings.describe(topology, agent.ledger.statuses, hopes, detail) returns text {
     result == text
   }
 
-  prospects = agent.prospects(topology, round.last_tick)
+  prospects = agent.prospects(topology)
   findings.describe(topology, agent.ledger.statuses, prospects, detail)
 }
 

@@ -69,7 +69,7 @@ test "whatever goes wrong, each agent is named once, over what its own reports s
 
       cleared =
         probes.filter(id => statuses[id] is :passed).flat_map(id => topology.probes[id].links)
-      prospects = agent.prospects(topology, length - 1)
+      prospects = agent.prospects(topology)
       for fault in printed.faults {
         expect not fault.suspects().any(link => cleared.has(link))
         expect fault.out_of_reach.all(id => prospects[id] is :out_of_reach)
@@ -109,7 +109,7 @@ test "an agent gives up on a probe only after running for 15 ticks, whenever it 
   }
 
   var simulation = Simulation(topology, 40, seed)
-  ticks: List<agent.Tick> = List.filled_by(40, now => now)
+  ticks: List<damage.Tick> = List.filled_by(40, now => now)
   for section in read_report(topology, simulation.run_round(conditions)).0 {
     for id in section.agents {
       ticks_run = ticks.count(now => not conditions.at(now).is_stopped(id))

@@ -1,7 +1,6 @@
 // Reads a scenario: a network with its agents and probes, and then what's wrong in each round.
 // README.md describes the lines.
-import ./agent { Tick }
-import ./damage { Conditions, Outage, Percent, Trouble }
+import ./damage { Conditions, Outage, Percent, Tick, Trouble }
 import ./topology { AgentId, Link, LinkId, Probe, ProbeId, SiteId, Topology }
 
 pub data Scenario { topology: Topology, rounds: List<Conditions> }
@@ -181,7 +180,7 @@ fn check_name(name: Str) {
 
 fn parse_tick(word: Str) -> Tick {
   if word.parse_digits(10) is some(number) and Tick.of(number) is some(tick) { return tick }
-  fail Mistake { message: "'{word}' isn't a number of ticks from 0 to {agent.max_tick}" }
+  fail Mistake { message: "'{word}' isn't a number of ticks from 0 to {damage.max_tick}" }
 }
 
 fn parse_percent(word: Str) -> Percent {

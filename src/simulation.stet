@@ -1,13 +1,13 @@
 // Runs the agents on the simulated network, a tick at a time. The same seed gives the same run.
 import random
-import ./agent { Agent, Tick }
-import ./damage { Conditions, Damage }
+import ./agent { Agent }
+import ./damage { Conditions, Damage, Tick }
 import ./diagnosis { are_faithful }
 import ./ledger { Ledger, Status }
 import ./network { Message, Network }
 import ./topology { AgentId, LinkId, ProbeId, Topology }
 
-pub type RoundLength = Int where 1 <= it <= agent.max_tick
+pub type RoundLength = Int where 1 <= it <= damage.max_tick
 
 pub data Run { probe: ProbeId, tick: Tick, has_passed: Bool }
 
@@ -21,7 +21,6 @@ pub data Record {
 
 pub data Round {
   number: Int,
-  last_tick: Tick,
   conditions: Conditions,
   record: Record,
   running: List<Agent>,    // as they are after the last tick
@@ -108,11 +107,10 @@ pub fn Simulation.run_round(edit self, conditions: Conditions) -> Round {
 
   for now in 0..@length { @run_tick(edit agents, now, conditions, edit record) }
 
-  last_tick = @length - 1
-  final_damage = conditions.at(last_tick)
+  final_damage = conditions.at(@length - 1)
   stopped = agents.map(agent => agent.id).filter(id => final_damage.is_stopped(id))
   agents.retain(agent => not final_damage.is_stopped(agent.id))
-  Round { number: @round, last_tick, conditions, record, running: agents, stopped }
+  Round { number: @round, conditions, record, running: agents, stopped }
 }
 
 fn Simulation.run_tick(
@@ -137,8 +135,9 @@ fn Simulation.run_tick(
     invariant @is_honest(agents, record.runs) and are_real(record.runs, @topology, conditions)
 
     if damage.is_stopped(id) { continue }
+    agent.begin_tick()
     @run_probes(edit agent, now, damage, edit record)
-    agent.plan(@topology, now)
+    agent.plan(@topology)
     @gossip(edit agent, conditions, damage, edit record)
   }
 }

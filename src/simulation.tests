@@ -149,7 +149,7 @@ test "under steady damage, agents in touch agree, finish probing and blame no wo
     }
 
     // It counts on just the agents that it's in touch with.
-    for id, prospect in agent.prospects(topology, round.last_tick) {
+    for id, prospect in agent.prospects(topology) {
       is_in_touch = pieces[topology.probes[id].owner] == pieces[agent.id]
       if statuses[id] is :passed | :failed { continue }
       expect prospect == if is_in_touch { planner.Prospect.available } else { :out_of_reach }
