@@ -232,3 +232,20 @@ test "the words list just the lookalikes, and just the probes that could still h
     expect fault.cannot_narrow == (fault.unfinished.is_empty() and not fault.is_certain)
   }
 }
+
+test "ten thousand failures through one link leave no doubt that it's the smallest explanation" {
+  // Each of 100 offices in ten regions checks 100 services in ten racks, by way of link 0.
+  paths: List<List<LinkId>> = List.filled_by(10_000, n => {
+    (office, service) = (n / 100, n % 100)
+    [1 + office, 101 + office / 10, 0, 111 + service / 10, 121 + service]
+  })
+
+  text = describe(
+    star(probes_over(paths), 221),
+    List.filled(paths.size, Status.failed),
+    List.filled(paths.size, Prospect.reported),
+    :brief,
+  )
+  expect text.contains("Likely broken: hub~0\n")
+  expect not text.contains("cut short")
+}
