@@ -31,6 +31,15 @@ pub fn smallest(sets: [List<Size>], effort: Size = default_effort) -> Found {
   claim result.covers.size > 0
   claim every cover in result.covers { is_cover(cover, sets) }
 
+  // However many sets there are, an item that covers them all is offered, with no doubt about it.
+  claim every item: Size {
+    if sets.size > 0 and every set in sets { set.has(item) } {
+      result.quality is :all_smallest
+        and result.covers.has([item])
+        and every cover in result.covers { cover.size == 1 }
+    }
+  }
+
   var effort_left: Int = effort, size = disjoint_count(sets)
   while effort_left >= 0 {
     covers = covers_up_to(size, sets, edit effort_left)
