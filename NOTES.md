@@ -37,7 +37,8 @@
   of", the list of links that can't be told apart says as much.
 - A failure that several faults would explain is listed under one of them.
 - The search for the smallest explanations has a fixed budget for each fault. If that runs out, the
-  diagnosis still explains every failure, and says that the search was cut short.
+  diagnosis still explains every failure, and says that the search was cut short. A single link that
+  explains the whole fault is always found.
 - At most five explanations of a fault are spelled out, even with `--full`. The rest are counted, and
   their links are among the other suspects.
 - An agent that's stopped in a round's last tick gives no diagnosis.

@@ -40,6 +40,14 @@ pub fn smallest(sets: [List<Size>], effort: Size = default_effort) -> Found {
     }
   }
 
+  // One dead link is the usual case, and looking for it is quick enough to need no budget.
+  if sets.first() is some(first) {
+    common = first.filter(item => sets.all(set => set.has(item)))
+    if not common.is_empty() {
+      return Found { covers: common.map(item => [item]), quality: :all_smallest }
+    }
+  }
+
   var effort_left: Int = effort, size = disjoint_count(sets)
   while effort_left >= 0 {
     covers = covers_up_to(size, sets, edit effort_left)

@@ -38,17 +38,19 @@ test "finds each smallest cover once, as trying every subset does" (seed: Int) {
   expect in_order(found) == model_smallest(sets)
 }
 
-test "a search that's cut short says no more than it knows" (seed: Int, effort: u8) {
+test "a search that's cut short says no more than it knows" (seed: Int) {
   sets = random_sets(seed)
-  found = smallest(sets, effort)
   expected = model_smallest(sets)
-  match found.quality {
-    :all_smallest => expect in_order(found) == expected
-    :some_smallest => expect in_order(found).all(cover => expected.has(cover))
-    :greedy => {
-      cover = found.covers[0]
-      expect covers_all(cover, sets)
-      expect cover.all(spare => not covers_all(cover.filter(item => item != spare), sets))
+  for effort in 0..256 {
+    found = smallest(sets, effort)
+    match found.quality {
+      :all_smallest => expect in_order(found) == expected
+      :some_smallest => expect in_order(found).all(cover => expected.has(cover))
+      :greedy => {
+        cover = found.covers[0]
+        expect covers_all(cover, sets)
+        expect cover.all(spare => not covers_all(cover.filter(item => item != spare), sets))
+      }
     }
   }
 }
