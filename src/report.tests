@@ -2,7 +2,7 @@ import random
 import ./networks { Shape, random_chaos, random_links, random_topology, with_dead }
 import ./printout { Printout, unwrapped }
 import ./simulation { Simulation }
-import ./topology { AgentId, ProbeId }
+import ./topology { AgentId, Link, LinkId, Probe, ProbeId }
 
 data Section { is_partial: Bool, agents: List<AgentId>, printed: Printout }
 
@@ -122,4 +122,39 @@ test "an agent gives up on a probe only after running for 15 ticks, whenever it 
       }
     }
   }
+}
+
+// Ways for one agent's checks to fail together. A branch is two links.
+type Outbreak = trunk | every_branch | overlapping_branches
+
+// Work that grows with the square of the checks runs into the test's limit on steps.
+test "planning and reporting keep pace with 20,000 failed checks, however they overlap" {
+  (outbreak, has_spares) = (each(Outbreak.all), each(false, true))
+  size = 20_000
+  var probes = List<Probe>()
+  for n in 0..size {
+    links: List<LinkId> = match outbreak {
+      :trunk => [0, 2 * n + 1, 2 * n + 2]
+      :every_branch => [2 * n + 1, 2 * n + 2]
+      :overlapping_branches => [2 * n + 1, 2 * n + 2, 2 * n + 3, 2 * n + 4]
+    }
+
+    probes.push(Probe { name: "c{n}", owner: 0, links, is_routine: true })
+    if has_spares {
+      probes.push(Probe { name: "s{n}", owner: 0, links: [2 * n + 1], is_routine: false })
+    }
+  }
+
+  link_count = 2 * size + 3
+  topology = Topology {
+    sites: List.filled_by(link_count + 1, site => "{site}"),
+    links: List.filled_by(link_count, link => Link { from: 0, to: link + 1 }),
+    agents: [0],
+    probes,
+  }
+
+  dead: List<LinkId> = if outbreak is :trunk { [0] } else { List.filled_by(size, n => 2 * n + 1) }
+  var simulation = Simulation(topology, 1, 1)
+  text = describe(topology, simulation.run_round(with_dead(dead)), :brief)
+  expect text.count("roken: ") == if outbreak is :every_branch { size } else { 1 }
 }
