@@ -119,7 +119,9 @@ which links and probes it names, and as what. They're about the calls that retur
 Indexes, and that a probe's result is only recorded while it's requested, are checked as the program
 runs. None of the rules above depends on the program checking its own answer.
 
-A round of 100 agents and 10,000 failed checks takes under ten seconds (test/large.sh).
+A round of 100 agents and 10,000 failed checks usually takes a few seconds (test/large.sh and
+test/wide.sh). If they all check the same services and no probe can clear a link, it can take half a
+minute. Gossip that's on its way takes memory, about 1 MB for each tick of `delay` at that size.
 
 ## The code
 

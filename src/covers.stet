@@ -1,5 +1,6 @@
 // Finds the smallest covers of some sets. A cover has at least one item of every set, so if the
 // sets are the suspects of failed probes, it's an explanation of them all.
+import ./crossings { Crossings }
 
 // The problem is NP-hard, and an agent has to answer within its round. So after looking at this
 // many items, the search settles for what it has, and says so.
@@ -131,25 +132,35 @@ fn greedy_cover(sets: [List<Size>]) -> List<Size> {
     for item in set { spread.increment(item) }
   }
 
-  var cover = List<Size>()
+  var cover = Set<Size>()
   for at, set in sets {
-    invariant is_drawn_from(cover, sets) and every done in sets[..at] { hits(cover, done) }
+    invariant is_drawn_from(cover.keys(), sets)
+      and every done in sets[..at] { hits(cover.keys(), done) }
 
-    if cover.any(item => set.has(item)) { continue }
-    cover.push(set.max_by(item => spread[item]) else panic("no set is empty"))
+    if set.any(item => cover.has(item)) { continue }
+    cover.add(set.max_by(item => spread[item]) else panic("no set is empty"))
   }
 
-  cover
+  cover.keys()
 }
 
 fn without_spares(cover: [Size], sets: [List<Size>]) -> List<Size> {
   claim if is_cover(cover, sets) { is_cover(result, sets) }
 
-  var kept = copy cover
+  holders = Crossings(sets)
+  var kept = Set.of(cover)
   for spare in cover {
-    others = kept.filter(item => item != spare)
-    if sets.all(set => not set.has(spare) or others.any(item => set.has(item))) { kept = others }
+    invariant every item in kept { cover.has(item) }
+    invariant every set in sets {
+      if hits(cover, set) {
+        any item in set { kept.has(item) }
+      }
+    }
+
+    if holders.of(spare).all(at => sets[at].any(item => item != spare and kept.has(item))) {
+      _ = kept.swap_remove(spare)
+    }
   }
 
-  kept
+  kept.keys()
 }

@@ -1,4 +1,5 @@
 // What a diagnosis leaves open, and whether any probe could still settle it.
+import ./crossings { Crossings }
 import ./evidence { Clue, holds_a_clue }
 import ./faults { Fault }
 import ./planner { Prospect }
@@ -53,9 +54,52 @@ pub spec fn lists_alike(
   }
 }
 
+// The paths of the probes that may pass, by probe, with the others' left empty. It's worked out
+// once for a diagnosis, which can have thousands of faults.
+pub type Survey {
+  hopeful: Crossings,
+  usable: Crossings,  // only those that are available or awaited
+}
+
+pub spec fn Survey.is_of(self, clues: [Clue], probes: [Probe], prospects: [Prospect]) -> Bool {
+  @hopeful.paths.size == probes.size
+    and @usable.paths.size == probes.size
+    and every id in 0..probes.size {
+      may_pass = not holds_a_clue(clues, probes[id].links)
+      is_usable = may_pass and prospects.get(id) is some(:available | :awaited)
+      (if may_pass { @hopeful.paths[id] == probes[id].links } else { @hopeful.paths[id].size == 0 })
+        and if is_usable {
+          @usable.paths[id] == probes[id].links
+        } else {
+          @usable.paths[id].size == 0
+        }
+    }
+}
+
 // `clues` are those of all the faults, since one fault can spoil a probe of another.
-pub fn about(fault: Fault, clues: [Clue], probes: [Probe], prospects: [Prospect]) -> Doubts {
+pub fn Survey.new(clues: [Clue], probes: [Probe], prospects: [Prospect]) -> Survey {
   require prospects.size == probes.size
+  claim result.is_of(clues, probes, prospects)
+
+  index = planner.index_clues(clues)
+  hopeful: List<List<LinkId>> =
+    probes.map(probe => if index.find_within(probe.links) is none { probe.links } else { [] })
+  usable: List<List<LinkId>> = List.filled_by(
+    probes.size,
+    id => if prospects[id] is :available | :awaited { hopeful[id] } else { [] },
+  )
+  Survey { hopeful: Crossings(hopeful), usable: Crossings(usable) }
+}
+
+// The last three are what the survey was made from, and only the claims need them.
+pub fn about(
+  fault: Fault,
+  survey: Survey,
+  clues: [Clue],
+  probes: [Probe],
+  prospects: [Prospect],
+) -> Doubts {
+  proved require survey.is_of(clues, probes, prospects)
   claim every links in result.lookalikes { look_alike(links, probes, prospects, clues) }
   claim every links in result.lookalikes {
     every link in links {
@@ -75,14 +119,6 @@ pub fn about(fault: Fault, clues: [Clue], probes: [Probe], prospects: [Prospect]
       }) and not holds_a_clue(clues, probes[id].links))
   }
 
-  untried = planner.telling_probes(probes, fault.groups.flat_map(group => group), clues)
-  usable = untried.filter(id => prospects[id] is :available | :awaited).map(id => probes[id])
-  prove every probe in usable {
-    not holds_a_clue(clues, probe.links) and any id in 0..probes.size {
-      probes[id] == probe and prospects[id] is :available | :awaited
-    }
-  }
-
   var lookalikes = List<List<LinkId>>()
   for at, group in fault.groups {
     invariant every links in lookalikes { look_alike(links, probes, prospects, clues) }
@@ -90,30 +126,9 @@ pub fn about(fault: Fault, clues: [Clue], probes: [Probe], prospects: [Prospect]
       lists_alike(lookalikes, done, probes, prospects, clues)
     }
 
-    sets = unseparated(group, usable).filter(links => links.size > 1)
+    sets = survey.usable.unseparated(group).filter(links => links.size > 1)
     lookalikes.append(sets)
   }
 
-  Doubts { lookalikes, untried }
-}
-
-// Splits the group into sets of links that are on just the same of these probes.
-fn unseparated(group: [LinkId], probes: [Probe]) -> List<List<LinkId>> {
-  claim every links in result {
-    every one in links {
-      group.has(one) and every other in links {
-        every probe in probes { probe.links.has(one) == probe.links.has(other) }
-      }
-    }
-  }
-
-  claim every one in group {
-    every other in group {
-      if every probe in probes { probe.links.has(one) == probe.links.has(other) } {
-        any links in result { links.has(one) and links.has(other) }
-      }
-    }
-  }
-
-  group.group_by(link => probes.map(probe => probe.links.has(link))).values()
+  Doubts { lookalikes, untried: survey.hopeful.of_any(fault.groups.flat_map(group => group)) }
 }

@@ -8,7 +8,12 @@ fn doubts_after(failed: [List<LinkId>], last: List<LinkId>, prospect: Prospect) 
   statuses = List.filled(failed.size, Status.failed) + [:unasked]
   prospects = List.filled(failed.size, Prospect.reported) + [prospect]
   found = diagnosis.diagnose(probes, statuses).faults
-  about(found[0], found.flat_map(fault => fault.clues), probes, prospects)
+  doubts_of(found[0], found, probes, prospects)
+}
+
+fn doubts_of(fault: Fault, found: [Fault], probes: [Probe], prospects: [Prospect]) -> Doubts {
+  clues = found.flat_map(each_fault => each_fault.clues)
+  about(fault, Survey(clues, probes, prospects), clues, probes, prospects)
 }
 
 test "links that every probe crosses together look alike" {
@@ -47,13 +52,7 @@ test "swapping a broken link for a lookalike changes no result that the agent co
   explanations = world.minimal_explanations()
 
   for fault in found {
-    lookalikes = about(
-      fault,
-      found.flat_map(each_fault => each_fault.clues),
-      world.probes,
-      prospects,
-    ).lookalikes
-    for links in lookalikes {
+    for links in doubts_of(fault, found, world.probes, prospects).lookalikes {
       for down in explanations.filter(down => down.has(links[0])) {
         for stand_in in links {
           swapped = down.map(link => if link == links[0] { stand_in } else { link })

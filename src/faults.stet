@@ -2,6 +2,7 @@
 // faults with three explanations each then take thirty lines, and not 59,049.
 import graph
 import ./covers
+import ./crossings { Crossings }
 import ./evidence { Clue }
 import ./topology { LinkId }
 
@@ -80,7 +81,8 @@ pub fn explain(clues: [Clue]) -> Fault {
   claim result.clues == clues and is_explained(result)
 
   groups = group_suspects(clues)
-  found = covers.smallest(clues.map(clue => groups_within(clue, groups)))
+  members = Crossings(groups)
+  found = covers.smallest(clues.map(clue => groups_within(clue, members)))
   Fault {
     clues,
     groups,
@@ -120,26 +122,26 @@ fn group_suspects(clues: [Clue]) -> List<List<LinkId>> {
 
   claim keeps_twins_together(result, clues)
 
-  suspects_of(clues).group_by(link => clues.map(clue => clue.suspects.has(link))).values()
+  Crossings(clues.map(clue => clue.suspects)).unseparated(suspects_of(clues))
 }
 
-fn groups_within(clue: Clue, groups: [List<LinkId>]) -> List<GroupId> {
+fn groups_within(clue: Clue, groups: Crossings) -> List<GroupId> {
   claim every id in result {
-    id < groups.size and every link in groups[id] { clue.suspects.has(link) }
+    id < groups.paths.size and every link in groups.paths[id] { clue.suspects.has(link) }
   }
 
-  claim if any group in groups {
-    every link in group { clue.suspects.has(link) }
+  claim if any group in groups.paths {
+    group.size > 0 and every link in group { clue.suspects.has(link) }
   } {
     result.size > 0
   }
 
-  var within = List<GroupId>()
-  for id, group in groups {
-    if group.all(link => clue.suspects.has(link)) { within.push(id) }
+  touched = groups.of_any(clue.suspects)
+  prove every id in 0..groups.paths.size {
+    if groups.paths[id].size > 0 and clue.suspects.has(groups.paths[id][0]) { touched.has(id) }
   }
 
-  within
+  touched.filter(id => groups.paths[id].all(link => clue.suspects.has(link)))
 }
 
 // The broken link, if it's the only one that could be.

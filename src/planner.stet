@@ -52,7 +52,7 @@ pub fn telling_probes(probes: [Probe], suspects: [LinkId], clues: [Clue]) -> Lis
   telling
 }
 
-fn index_clues(clues: [Clue]) -> subsets.Index {
+pub fn index_clues(clues: [Clue]) -> subsets.Index {
   claim result.sets.size == clues.size
   claim every at in 0..clues.size { result.sets[at] == clues[at].suspects }
 
@@ -168,25 +168,32 @@ fn ranked(
 
 // Every smallest set of links that explains a fault is taken to be as likely as any other.
 type Odds {
-  fault: read Fault,
+  groups: List<List<LinkId>>,  // only those that an explanation has, which may be very few
+  explanations: List<List<Size>>,  // with positions in that list
   weights: List<F64>,  // by explanation, in proportion to how many sets of links it stands for
 }
 
 fn Odds.new(fault: Fault) -> Odds {
+  var positions = Map<faults.GroupId, Size>()
+  for group in fault.explanations.join([]) { _ = positions.get_or_insert(group, positions.size) }
+
   // The counts themselves could be too large for a float.
   logs = fault.explanations.map(
     explanation => explanation.sum(group => F64(fault.groups[group].size).ln())
   )
   largest = logs.max() else panic("a fault has an explanation")
-  Odds { fault, weights: logs.map(log => (log - largest).exp()) }
+  Odds {
+    groups: positions.keys().map(group => fault.groups[group]),
+    explanations: fault.explanations.map(explanation => explanation.map(group => positions[group])),
+    weights: logs.map(log => (log - largest).exp()),
+  }
 }
 
 // The chance that none of the fault's broken links is among these.
 fn Odds.chance_to_avoid(self, links: [LinkId]) -> F64 {
-  by_group =
-    @fault.groups.map(group => F64(group.count(link => not links.has(link))) / F64(group.size))
+  by_group = @groups.map(group => F64(group.count(link => not links.has(link))) / F64(group.size))
   var avoided = 0.0
-  for at, explanation in @fault.explanations {
+  for at, explanation in @explanations {
     var weight = @weights[at]
     for group in explanation { weight *= by_group[group] }
     avoided += weight

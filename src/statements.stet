@@ -74,6 +74,7 @@ pub fn list(probes: [Probe], statuses: [Status], prospects: [Prospect]) -> List<
   }
 
   clues = found.faults.flat_map(fault => fault.clues)
+  survey = doubts.Survey(clues, probes, prospects)
 
   var said: List<Statement> = [:reports(tally)]
   if tally.failed == 0 { said.push(:no_failure) }
@@ -86,7 +87,7 @@ pub fn list(probes: [Probe], statuses: [Status], prospects: [Prospect]) -> List<
       }
     }
 
-    said.push(:fault(account_of(fault, clues, probes, statuses, prospects)))
+    said.push(:fault(account_of(fault, survey, clues, probes, statuses, prospects)))
   }
 
   for named in found.contradictions { said.push(:contradiction(named)) }
@@ -109,6 +110,7 @@ fn probes_with(wanted: Status, statuses: [Status]) -> List<ProbeId> {
 
 fn account_of(
   fault: Fault,
+  survey: doubts.Survey,
   clues: [Clue],
   probes: [Probe],
   statuses: [Status],
@@ -116,7 +118,7 @@ fn account_of(
 ) -> Account {
   proved require is_explained(fault),
     every clue in fault.clues { is_true_clue(probes, statuses, clue) }
-  proved require say_it_all(clues, probes, statuses)
+  proved require say_it_all(clues, probes, statuses), survey.is_of(clues, probes, prospects)
   claim meaning.lists_the_helpful_probes(result, probes, statuses, prospects)
   claim meaning.lists_only_lookalikes(result, probes, statuses, prospects)
   claim meaning.lists_every_lookalike(result, probes, statuses, prospects)
@@ -126,7 +128,7 @@ fn account_of(
     every id in clue.failures { result.failures.has(id) }
   }
 
-  open = doubts.about(fault, clues, probes, prospects)
+  open = doubts.about(fault, survey, clues, probes, prospects)
   unfinished = open.untried.filter(probe => prospects[probe] is not :out_of_reach)
   account = Account {
     verdict: verdict_on(fault),
