@@ -44,6 +44,20 @@ test "it tests a lone smallest explanation against a larger one" {
   expect plan([[0, 1], [0, 2]], [([0, 3], :available), ([1], :available)]) == [3]
 }
 
+test "it works on the clue that the probes in reach could settle" {
+  // Clearing link 1 would leave fewer suspects, but nothing in reach could clear link 2.
+  expect plan(
+    [[0, 1, 2], [0, 3, 4, 5]],
+    [
+      ([1], :available),
+      ([2], :out_of_reach),
+      ([3], :available),
+      ([4], :available),
+      ([5], :available),
+    ],
+  ) == [4]
+}
+
 fn all_in_reach(statuses: [Status]) -> List<Prospect> {
   statuses.map(status => if status is :passed | :failed { Prospect.reported } else { :available })
 }
