@@ -121,7 +121,6 @@ pub fn about(
 
   var lookalikes = List<List<LinkId>>()
   for at, group in fault.groups {
-    invariant every links in lookalikes { look_alike(links, probes, prospects, clues) }
     invariant every done in fault.groups[..at] {
       lists_alike(lookalikes, done, probes, prospects, clues)
     }
