@@ -3,9 +3,18 @@
 ## Open questions
 - **Does "a link on a successful path is never blamed" cover a success that the agent never heard
   of?** An agent that's cut off can't know of one. So the rule is taken to be about the reports that
-  reached the agent, and each diagnosis lists the reports that it knows it's missing.
+  reached the agent, and each diagnosis lists the reports that it knows it's missing. Such an agent
+  can name a link that another has cleared, as north does in round 3 of examples/office.txt. The
+  report could instead mark those links, or leave them out, but no real agent could.
 - **Does an agent know the other agents' paths?** It has to, to ask for one of their probes. Every
   agent starts with the whole list of probes. Only requests and results travel by gossip.
+- **Is a very slow peer's probe "available"?** An agent can't tell slow from dead, so after 15 ticks
+  it takes the probe to be out of reach. It may then say that no available probe can tell two links
+  apart, while naming that probe as one that could. Never giving up would avoid that, but a stopped
+  agent would then hold up a fault for the whole round.
+- **Should gossip find a way around a dead link?** Its routes are fixed, like the probes' paths, so
+  two agents on a ring can be cut off though a working path joins them. Routes that heal would give
+  fewer partial diagnoses, but would assume that the network mends its routing within a round.
 
 ## Rules that must always hold
 1. A link on a successful path is never blamed for that same round.
@@ -20,7 +29,8 @@
 ## Other rules
 - A probe runs at most once in a round, and its owner has the result in the same tick. So a link that
   changes during a round can cause a contradiction, or get a working link blamed.
-- In each tick, an agent sends all that it knows to three peers, taking them in turn.
+- In each tick, an agent sends all that it knows to three peers, taking them in turn, even
+  those that it has never heard from. So a few agents that are cut off from hundreds seldom talk.
 - Gossip between two agents takes one fixed shortest route, and is lost if a link of it is down as
   it's sent. News only gets around a dead link by way of other agents.
 - An agent waits 15 ticks for a report, or to hear from a peer at all. After that the peer's probes
@@ -42,5 +52,7 @@
 - At most five explanations of a fault are spelled out, even with `--full`. The rest are counted, and
   their links are among the other suspects.
 - An agent that's stopped in a round's last tick gives no diagnosis.
+- An outage that's set to begin after the round's last tick is listed under "Damage", but has no
+  effect.
 - Two sites can have only one link between them. A name can't have a space, `#`, `~`, `,` or a
   control character.

@@ -16,6 +16,7 @@ can tell apart.
 is the length of a round. `--full` prints long lists of names in full. With no file, the scenario is
 read from standard input. The exit code is 0 whatever the agents find, 1 for a mistake in the
 scenario, 2 for a bad option or a file that can't be read, and 3 if the output can't be written.
+It's 141 if the output's reader goes away, as `head` does.
 
 This is the second round of the first example:
 
@@ -85,8 +86,8 @@ which links and probes it names, and as what. They're about the calls that retur
 - The probes that "could narrow it down" are just those that cross one of the fault's suspects and
   aren't bound to fail. "No available probe can narrow this down" is only said if all of them are
   out of reach.
-- No statement is dropped on the way to the text, and the text of each running agent's diagnosis is
-  in the round's report.
+- Every statement is handed to the code that words it, and the text of each running agent's
+  diagnosis is in the round's report.
 
 **What an agent asks for:**
 
@@ -99,14 +100,14 @@ which links and probes it names, and as what. They're about the calls that retur
 
 ## What's only tested
 
-- The words of each statement, and their wrapping. Tests read the text back, and compare it with a
-  model that tries every set of broken links.
+- The words of each statement, their wrapping, and which lists are cut short without `--full`. Tests
+  read the text back, and compare it with a model that tries every set of broken links.
 - Against that model too: that the explanations are the smallest and none is missed, that the
   suspects are just the links that some explanation needs, that the reports in hand don't separate
   the lookalikes, and that no other lookalikes are missed.
 - That the planner picks a probe when one would help, that its first pick splits the explanations
   most evenly, and that an agent loses nothing by planning only after news or a deadline.
-- That when the probes can settle a dead link, it takes only a few of them, however many checks fail.
+- That when probes can settle one dead link, a few are enough, even with fifty failed checks.
 - That an agent's waits last for 15 ticks of running, and that news does reach one that's in touch.
 - How failures are split into faults, and that "Broken" is said where one failure settles a fault.
 - That every agent is named once in a round's report, over its own diagnosis or as stopped, and when
