@@ -27,8 +27,8 @@
 7. An agent only asks for a probe whose result could change what explains the outage.
 
 ## Other rules
-- A probe runs at most once in a round, and its owner has the result in the same tick. So a link that
-  changes during a round can cause a contradiction, or get a working link blamed.
+- A probe runs at most once in a round, and its owner has the result in the same tick. So a link
+  that changes during a round can cause a contradiction, or get a working link blamed.
 - In each tick, an agent sends all that it knows to three peers, taking them in turn, even
   those that it has never heard from. So a few agents that are cut off from hundreds seldom talk.
 - Gossip between two agents takes one fixed shortest route, and is lost if a link of it is down as
@@ -36,9 +36,9 @@
 - An agent waits 15 ticks for a report, or to hear from a peer at all. After that the peer's probes
   aren't available, until the report or its gossip does arrive. Ticks when the waiting agent is
   stopped don't count.
-- Failures whose suspects overlap make one fault. An agent asks for no probe of a fault while another
-  that could narrow it down is awaited, so a very tangled fault can outlast the round. The diagnosis
-  then says so.
+- Failures whose suspects overlap make one fault. An agent asks for no probe of a fault while
+  another that could narrow it down is awaited, so a very tangled fault can outlast the round. The
+  diagnosis then says so.
 - The most telling probe is the one nearest to even odds of passing, with each smallest explanation
   taken to be as likely as any other. Among equals, it's the one that comes nearest to proving a
   smallest explanation right. Probing goes on while any available probe could tell two explanations
@@ -49,8 +49,8 @@
 - The search for the smallest explanations has a fixed budget for each fault. If that runs out, the
   diagnosis still explains every failure, and says that the search was cut short. A single link that
   explains the whole fault is always found.
-- At most five explanations of a fault are spelled out, even with `--full`. The rest are counted, and
-  their links are among the other suspects.
+- At most five explanations of a fault are spelled out, even with `--full`. The rest are counted,
+  and their links are among the other suspects.
 - An agent that's stopped in a round's last tick gives no diagnosis.
 - An outage that's set to begin after the round's last tick is listed under "Damage", but has no
   effect.

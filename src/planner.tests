@@ -116,7 +116,7 @@ fn suspects_after(probes: [Probe], statuses: [Status]) -> List<List<LinkId>> {
   evidence.gather(probes, statuses).clues.map(clue => clue.suspects.sorted())
 }
 
-test "however many checks a dead link fails, a path's worth of probes finds what all of them would" (
+test "however many checks a dead link fails, a path's worth of probes finds what they all would" (
   seed: Int,
 ) {
   var rng = random.new(seed)

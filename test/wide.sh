@@ -28,5 +28,6 @@ expect_found() {
 { network spare; echo "down core edge"; } > one-fault
 expect_found one-fault
 
-{ network check; awk 'BEGIN { for (s = 0; s < 10000; s++) print "down edge service" s }'; } > many-faults
+network check > many-faults
+awk 'BEGIN { for (s = 0; s < 10000; s++) print "down edge service" s }' >> many-faults
 expect_found many-faults
