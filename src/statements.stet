@@ -90,6 +90,14 @@ pub fn list(probes: [Probe], statuses: [Status], prospects: [Prospect]) -> List<
     said.push(:fault(account_of(fault, survey, clues, probes, statuses, prospects)))
   }
 
+  // The faults account for every failure but the contradicted ones, which come next.
+  prove every id in 0..statuses.size {
+    if statuses[id] is :failed {
+      (any statement in said { meaning.accounts_for(statement, id) })
+        or any named in found.contradictions { named.failed == id }
+    }
+  }
+
   for named in found.contradictions { said.push(:contradiction(named)) }
   said.push(:masked(found.masked))
   said.push(:never_arrived(missing))
