@@ -1,41 +1,47 @@
 # Notes
 
 ## Open questions
-- **Does "a link on a successful path is never blamed" cover a success that the agent never heard
-  of?** An agent that's cut off can't know of one. So the rule is taken to be about the reports that
-  reached the agent, and each diagnosis lists the reports that it knows it's missing. Such an agent
-  can name a link that another has cleared, as north does in round 3 of examples/office.txt. The
-  report could instead mark those links, or leave them out, but no real agent could.
-- **Does an agent know the other agents' paths?** It has to, to ask for one of their probes. Every
-  agent starts with the whole list of probes. Only requests and results travel by gossip.
-- **Is a very slow peer's probe "available"?** An agent can't tell slow from dead, so after 15 ticks
-  it takes the probe to be out of reach. It may then say that no available probe can tell two links
-  apart, while naming that probe as one that could. Never giving up would avoid that, but a stopped
-  agent would then hold up a fault for the whole round.
-- **Should gossip find a way around a dead link?** Its routes are fixed, like the probes' paths, so
-  two agents on a ring can be cut off though a working path joins them. Routes that heal would give
-  fewer partial diagnoses, but would assume that the network mends its routing within a round.
+None.
 
 ## Rules that must always hold
-1. A link on a successful path is never blamed for that same round.
-2. Every diagnosis explains all its failed paths, or names the contradictory results.
+1. A link on a successful path is never blamed for that same round. That's about the reports that
+   reached the agent, so one that's cut off can name a link that another has cleared.
+2. Every diagnosis explains all its failed paths, or names the contradictory results. Each probe
+   counts once, by the latest of its results that the agent holds.
 3. A report that never arrived is never counted as a failed probe.
 4. A result from one round is never used in another.
 5. If the damage holds still for a round and probes fail only because of it, nobody is sent to mend
    a link that works: a link that's called broken is broken.
 6. Links are only called impossible to tell apart if no available probe can tell them apart.
 7. An agent only asks for a probe whose result could change what explains the outage.
+8. With `--recheck`, if links only go down at tick 0 and no probe is blocked, a link that's called
+   "Broken" was down in that round, and so was one of each "at least one of". That's so whenever
+   links come back, whoever stops, and whatever gossip is lost or late.
+9. Late gossip never replaces a newer result with an older one, and every result that an agent
+   holds, with its tick, is that of a real run in that round.
+10. Rechecks cost nothing without `--recheck`: they change neither what's printed nor the speed.
 
 ## Other rules
-- A probe runs at most once in a round, and its owner has the result in the same tick. So a link
-  that changes during a round can cause a contradiction, or get a working link blamed.
+- Every agent knows every probe's path from the start. Only requests and results travel by gossip.
+- A probe's owner has its result in the same tick. Without `--recheck`, a probe runs at most once in
+  a round, so a link that changes during it can cause a contradiction, or get a working link blamed.
+- With `--recheck N`, an agent reruns each of its own failed probes N ticks of the round after its
+  last run, or in its first tick back if it's stopped then. One that has passed isn't run again.
+- Nobody asks for a recheck or waits for one. So one that doesn't arrive isn't listed as missing,
+  and one that's still to come isn't an available probe.
+- A failure is confirmed if its latest result is a failed recheck, and the agent holds no pass from
+  a later tick that crosses any of its links. With `--recheck`, "Broken" needs one confirmed failure
+  whose uncleared links are just those that it names, and is otherwise "Unconfirmed".
+- "Failed, then passed" lists the probes whose pass came from a recheck, even if the agent never got
+  the failure. "Rechecks" counts every rerun, and the rest of "What happened" is about first runs.
 - In each tick, an agent sends all that it knows to three peers, taking them in turn, even
   those that it has never heard from. So a few agents that are cut off from hundreds seldom talk.
 - Gossip between two agents takes one fixed shortest route, and is lost if a link of it is down as
-  it's sent. News only gets around a dead link by way of other agents.
+  it's sent. News only gets around a dead link by way of other agents, so two agents on a ring can
+  be cut off though a working path joins them.
 - An agent waits 15 ticks for a report, or to hear from a peer at all. After that the peer's probes
   aren't available, until the report or its gossip does arrive. Ticks when the waiting agent is
-  stopped don't count.
+  stopped don't count. A peer that's too slow is out of reach, just as a dead one is.
 - Failures whose suspects overlap make one fault. An agent asks for no probe of a fault while
   another that could narrow it down is awaited, so a very tangled fault can outlast the round. The
   diagnosis then says so.
