@@ -5,7 +5,7 @@
 // runs its due probes, lets it plan, and sends its ledger to its next peers.
 import random
 import ./evidence
-import ./ledger { Ledger, Status, same_results }
+import ./ledger { Ledger, Stamp, Status, same_results }
 import ./planner { Prospect }
 import ./topology { AgentId, ProbeId, Topology }
 
@@ -69,7 +69,7 @@ pub fn Agent.due_probes(self, topology: Topology) -> List<ProbeId> {
   due
 }
 
-pub fn Agent.record(edit self, probe: ProbeId, has_passed: Bool) {
+pub fn Agent.record(edit self, probe: ProbeId, has_passed: Bool, stamp: Stamp) {
   claim @ledger.round == old @ledger.round and @ledger.statuses.size == old @ledger.statuses.size
   claim every id in 0..@ledger.statuses.size {
     @ledger.statuses[id]
@@ -82,7 +82,7 @@ pub fn Agent.record(edit self, probe: ProbeId, has_passed: Bool) {
       }
   }
 
-  @ledger.record(probe, has_passed)
+  @ledger.record(probe, has_passed, stamp)
   @next_plan = 0
 }
 

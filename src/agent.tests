@@ -26,7 +26,7 @@ fn Agent.plan_at(edit self, tick: Int) {
 // Agent 0, once its check has failed and it has heard from the others.
 fn alarmed_agent() -> Agent {
   var alarmed = agent(0)
-  alarmed.record(0, false)
+  alarmed.record(0, false, Stamp {})
   for peer in 1..3 { alarmed.receive(agent(peer).ledger) }
   alarmed.plan_at(0)
   alarmed
@@ -44,7 +44,7 @@ test "an agent runs its own checks once, and a spare probe when gossip asks for 
 
 test "it waits to hear from the owner of a telling probe, and then does without" {
   var alarmed = agent(0)
-  alarmed.record(0, false)
+  alarmed.record(0, false, Stamp {})
   alarmed.receive(agent(2).ledger)
   alarmed.plan_at(0)
   expect alarmed.ledger.statuses == [:failed, :unasked, :unasked, :unasked]
@@ -73,7 +73,7 @@ test "when a report is overdue it asks someone else, and doesn't count a failure
 test "a late report is used, and its sender is asked again" {
   var alarmed = alarmed_agent(), helper = agent(1)
   helper.receive(alarmed.ledger)
-  helper.record(1, false)
+  helper.record(1, false, Stamp {})
   alarmed.plan_at(patience)
 
   alarmed.receive(helper.ledger)
@@ -102,7 +102,9 @@ test "planning only when there's news or a deadline asks for what planning in ev
     for edit thrifty in agents {
       thrifty.begin_tick()
       if rng.chance(0.1) {
-        for probe in thrifty.due_probes(topology) { thrifty.record(probe, rng.chance(0.3)) }
+        for probe in thrifty.due_probes(topology) {
+          thrifty.record(probe, rng.chance(0.3), Stamp {})
+        }
       }
 
       var eager = Agent { ..thrifty, next_plan: 0 }

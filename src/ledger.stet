@@ -1,21 +1,35 @@
-// What one agent knows about one round. Agents gossip whole ledgers. A ledger only gains facts, so
-// it doesn't matter if gossip is repeated or arrives out of order.
+// What one agent knows about one round. Agents gossip whole ledgers. A ledger only gains facts or
+// newer results, so it doesn't matter if gossip is repeated or arrives out of order.
+import ./damage { Tick }
 import ./topology { AgentId, ProbeId, Topology }
 
 // A probe whose report hasn't arrived stays `requested`, however long that takes.
 pub type Status = unasked | requested | passed | failed
 
+// Which run of a probe gave its result. It means nothing until the probe has one.
+pub data Stamp { tick: Tick = 0, is_recheck: Bool = false }
+
+// Without rechecks there are no stamps. A probe then has just one run, and they'd only make the
+// gossip many times larger.
 pub type Ledger {
   pub readonly round: Int,
   pub readonly statuses: List<Status>,  // by probe
+  pub readonly stamps: List<Stamp>,     // by probe
   pub readonly has_heard: List<Bool>,   // by agent: whether its gossip got here, even second hand
 }
+  claim @stamps.size == 0 or @stamps.size == @statuses.size
 
 // Every agent knows that the routine checks are due, so they start out as requested.
-pub fn Ledger.new(topology: Topology, keeper: AgentId, round: Int) -> Ledger {
+pub fn Ledger.new(
+  topology: Topology,
+  keeper: AgentId,
+  round: Int,
+  has_rechecks: Bool = false,
+) -> Ledger {
   // Nothing carries over from an earlier round.
   claim result.round == round and result.statuses.size == topology.probes.size
   claim every status in result.statuses { status is :unasked | :requested }
+  claim result.stamps.size == if has_rechecks { topology.probes.size } else { 0 }
 
   Ledger {
     round,
@@ -24,6 +38,7 @@ pub fn Ledger.new(topology: Topology, keeper: AgentId, round: Int) -> Ledger {
     } else {
       :unasked
     }),
+    stamps: if has_rechecks { List.filled(topology.probes.size, Stamp {}) } else { [] },
     has_heard: List.filled_by(topology.agents.size, agent => agent == keeper),
   }
 }
@@ -37,7 +52,7 @@ pub spec fn same_results(before: [Status], after: [Status]) -> Bool {
 }
 
 pub fn Ledger.request(edit self, probe: ProbeId) {
-  claim same_results(old @statuses, @statuses) and @round == old @round
+  claim same_results(old @statuses, @statuses) and @stamps == old @stamps and @round == old @round
   claim every id in 0..@statuses.size {
     before = (old @statuses)[id]
     @statuses[id] == if id == probe and before is :unasked { Status.requested } else { before }
@@ -46,23 +61,46 @@ pub fn Ledger.request(edit self, probe: ProbeId) {
   if @statuses[probe] is :unasked { @statuses[probe] = :requested }
 }
 
-// Notes the result of a probe that the ledger's keeper ran. Each probe runs at most once a round,
-// so two ledgers never hold different results for it.
-pub fn Ledger.record(edit self, probe: ProbeId, has_passed: Bool) {
-  require probe < @statuses.size and @statuses[probe] is :requested
-  claim @statuses.size == old @statuses.size and @round == old @round
+// Whether they say the same of this probe, down to the run that its result came from.
+pub spec fn Ledger.agrees_with(self, other: Ledger, probe: Int) -> Bool {
+  @statuses.get(probe) == other.statuses.get(probe)
+    and @stamps.get(probe) == other.stamps.get(probe)
+}
+
+// It has a result of this probe, and the other has none, or one from an earlier tick.
+pub spec fn Ledger.is_ahead_of(self, other: Ledger, probe: Int) -> Bool {
+  @statuses.get(probe) is some(:passed | :failed)
+    and if other.statuses.get(probe) is some(:passed | :failed) {
+      @stamps.get(probe) is some(mine)
+        and other.stamps.get(probe) is some(theirs)
+        and mine.tick > theirs.tick
+    }
+}
+
+// Notes the result of a probe that the ledger's keeper ran. A probe runs once when it's requested,
+// and is only run again while it stands failed.
+pub fn Ledger.record(edit self, probe: ProbeId, has_passed: Bool, stamp: Stamp) {
+  require probe < @statuses.size
+  require @statuses[probe] == if stamp.is_recheck { Status.failed } else { Status.requested }
+  claim @statuses.size == old @statuses.size and @stamps.size == old @stamps.size
+  claim @round == old @round
   claim @statuses[probe] == if has_passed { Status.passed } else { Status.failed }
+  claim if @stamps.size > 0 { @stamps[probe] == stamp }
   claim every other in 0..@statuses.size {
-    if other != probe { @statuses[other] == (old @statuses)[other] }
+    if other != probe { @agrees_with(old self, other) }
   }
 
   @statuses[probe] = if has_passed { :passed } else { :failed }
+  if not @stamps.is_empty() { @stamps[probe] = stamp }
 }
 
-// Adds what another agent knows, and returns whether any of it was news.
+// Adds what another agent knows, and returns whether any of it was news to plan by. That a probe
+// has failed once more isn't.
 pub fn Ledger.merge(edit self, other: Ledger) -> Bool {
   require other.statuses.size == @statuses.size, other.has_heard.size == @has_heard.size
-  claim @statuses.size == old @statuses.size and @round == old @round
+  require other.stamps.size == @stamps.size
+  claim @statuses.size == old @statuses.size and @stamps.size == old @stamps.size
+  claim @round == old @round
 
   // Gossip from another round changes nothing.
   claim if other.round != @round { identical(self, old self) }
@@ -72,18 +110,28 @@ pub fn Ledger.merge(edit self, other: Ledger) -> Bool {
     @statuses[probe] == (old @statuses)[probe] or @statuses[probe] == other.statuses[probe]
   }
 
-  // No result is forgotten, and one that arrives in its own round is kept.
+  // A result that arrives in its own round is kept, with its tick, if it's the first or a newer
+  // one. Nothing else makes the ledger forget a result.
   claim every probe in 0..@statuses.size {
-    if (old @statuses)[probe] is :passed | :failed {
-      @statuses[probe] == (old @statuses)[probe]
-    } else if other.round == @round and other.statuses[probe] is :passed | :failed {
-      @statuses[probe] == other.statuses[probe]
+    if other.round == @round and other.is_ahead_of(old self, probe) {
+      @agrees_with(other, probe)
+    } else if (old @statuses)[probe] is :passed | :failed {
+      @agrees_with(old self, probe)
     }
   }
 
   if other.round != @round { return false }
 
   var is_news = false
+  for probe, stamp in other.stamps {
+    theirs = other.statuses[probe]
+    if theirs is :unasked | :requested { continue }
+    if @statuses[probe] is :passed | :failed and @stamps[probe].tick >= stamp.tick { continue }
+    if @statuses[probe] != theirs { is_news = true }
+    @statuses[probe] = theirs
+    @stamps[probe] = stamp
+  }
+
   for probe, theirs in other.statuses {
     if supersedes(theirs, @statuses[probe]) {
       @statuses[probe] = theirs

@@ -3,7 +3,7 @@ import random
 import ./agent { Agent }
 import ./damage { Conditions, Damage, Tick }
 import ./diagnosis { are_faithful }
-import ./ledger { Ledger, Status }
+import ./ledger { Ledger, Stamp, Status }
 import ./network { Message, Network }
 import ./topology { AgentId, LinkId, ProbeId, Topology }
 
@@ -174,7 +174,7 @@ fn Simulation.run_probes(self, edit agent: Agent, now: Tick, damage: Damage, edi
 
   for probe in agent.due_probes(@topology) {
     has_passed = damage.lets_pass(@topology, probe)
-    agent.record(probe, has_passed)
+    agent.record(probe, has_passed, Stamp { tick: now })
     record.runs.push(Run { probe, tick: now, has_passed })
   }
 }
