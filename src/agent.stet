@@ -1,9 +1,11 @@
 // The rules that each agent follows. An agent sees the map, its own probes' results, the gossip
-// that reaches it and its own clock. It never sees the damage or another agent's state.
+// that reaches it, its own clock and the round's tick. It never sees the damage or another agent's
+// state.
 //
 // In each tick that it's running, its host passes it the gossip that arrived, moves its clock on,
-// runs its due probes, lets it plan, and sends its ledger to its next peers.
+// runs its due probes and rechecks, lets it plan, and sends its ledger to its next peers.
 import random
+import ./damage { Tick }
 import ./evidence
 import ./ledger { Ledger, Stamp, Status, same_results }
 import ./planner { Prospect }
@@ -17,19 +19,30 @@ const fanout = 3
 // comes later is still used.
 const patience = 15
 
+// How many ticks of the round go by before a failed probe is run again.
+pub type Interval = Int where 1 <= it <= damage.max_tick
+
 // An agent starts afresh in each round.
 pub type Agent {
   pub readonly id: AgentId,
   pub readonly ledger: Ledger,
+  recheck: Interval?,
   now: Int = -1,  // 0 in its first tick. Time that it spends stopped isn't time spent waiting.
   peers: Deque<AgentId>,  // The one that has gone longest without gossip is first.
   deadlines: Map<ProbeId, Int> = Map(),  // for the requests that it has known of
   next_plan: Int? = 0,  // Planning again is pointless until there's news, or a deadline passes.
 }
 
-pub fn Agent.new(topology: Topology, id: AgentId, round: Int, edit rng: random.Rng) -> Agent {
+pub fn Agent.new(
+  topology: Topology,
+  id: AgentId,
+  round: Int,
+  recheck: Interval?,
+  edit rng: random.Rng,
+) -> Agent {
   claim result.ledger.round == round and result.ledger.statuses.size == topology.probes.size
   claim every status in result.ledger.statuses { status is :unasked | :requested }
+  claim result.ledger.stamps.size == if recheck is none { 0 } else { topology.probes.size }
 
   // A shuffled order spreads news about as fast as random choices do, and leaves nobody out.
   var others: List<AgentId> = List.filled_by(topology.agents.size, peer => peer)
@@ -38,18 +51,33 @@ pub fn Agent.new(topology: Topology, id: AgentId, round: Int, edit rng: random.R
 
   var peers = Deque<AgentId>()
   for peer in others { peers.push_back(peer) }
-  Agent { id, ledger: Ledger(topology, id, round), peers }
+  Agent {
+    id,
+    ledger: Ledger(topology, id, round, has_rechecks: recheck is not none),
+    recheck,
+    peers,
+  }
 }
 
 pub fn Agent.begin_tick(edit self) { @now += 1 }
 
 pub fn Agent.receive(edit self, gossip: Ledger) {
   claim @ledger.round == old @ledger.round and @ledger.statuses.size == old @ledger.statuses.size
+  claim @ledger.stamps.size == old @ledger.stamps.size
 
   // What it believes of a probe only changes to what gossip from the same round says.
   claim every probe in 0..@ledger.statuses.size {
     @ledger.statuses[probe] == (old @ledger.statuses)[probe]
       or (gossip.round == @ledger.round and @ledger.statuses[probe] == gossip.statuses[probe])
+  }
+
+  // Late gossip never replaces a newer result with an older one, and a newer one is always taken.
+  claim every probe in 0..@ledger.statuses.size {
+    if gossip.round == @ledger.round and gossip.is_ahead_of(old @ledger, probe) {
+      @ledger.agrees_with(gossip, probe)
+    } else if (old @ledger.statuses)[probe] is :passed | :failed {
+      @ledger.agrees_with(old @ledger, probe)
+    }
   }
 
   if @ledger.merge(gossip) { @next_plan = 0 }
@@ -69,8 +97,38 @@ pub fn Agent.due_probes(self, topology: Topology) -> List<ProbeId> {
   due
 }
 
+// Its own failed probes that it's time to run again. `tick` is the round's, which goes on while the
+// agent is stopped.
+pub fn Agent.due_rechecks(self, topology: Topology, tick: Tick) -> List<ProbeId> {
+  claim every id in 0..@ledger.statuses.size {
+    result.has(id)
+      == (@ledger.statuses[id] is :failed
+        and topology.probes.get(id)?.owner == @id
+        and @recheck is some(interval)
+        and @ledger.stamps.get(id) is some(last)
+        and last.tick + interval <= tick)
+  }
+
+  interval = @recheck else return []
+  var due = List<ProbeId>()
+  for probe, last in @ledger.stamps {
+    if last.tick + interval <= tick
+        and @ledger.statuses[probe] is :failed
+        and topology.probes[probe].owner == @id {
+      due.push(probe)
+    }
+  }
+
+  due
+}
+
 pub fn Agent.record(edit self, probe: ProbeId, has_passed: Bool, stamp: Stamp) {
   claim @ledger.round == old @ledger.round and @ledger.statuses.size == old @ledger.statuses.size
+  claim @ledger.stamps.size == old @ledger.stamps.size
+  claim every id in 0..@ledger.stamps.size {
+    @ledger.stamps[id] == if id == probe { stamp } else { (old @ledger.stamps)[id] }
+  }
+
   claim every id in 0..@ledger.statuses.size {
     @ledger.statuses[id]
       == if id != probe {
@@ -83,13 +141,14 @@ pub fn Agent.record(edit self, probe: ProbeId, has_passed: Bool, stamp: Stamp) {
   }
 
   @ledger.record(probe, has_passed, stamp)
-  @next_plan = 0
+  if has_passed or not stamp.is_recheck { @next_plan = 0 }  // Failing once more changes no plan.
 }
 
 // Asks for the most telling probes. The requests go out with its gossip.
 pub fn Agent.plan(edit self, topology: Topology) {
   // However long it has waited, silence doesn't become a result.
   claim same_results(old @ledger.statuses, @ledger.statuses) and @ledger.round == old @ledger.round
+  claim @ledger.stamps == old @ledger.stamps
 
   // It only asks for an available probe whose result could change what explains the outage.
   claim every id in 0..@ledger.statuses.size {

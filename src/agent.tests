@@ -13,9 +13,9 @@ fn three_agents() -> Topology {
   Topology { agents: [0, 1, 2], probes }
 }
 
-fn agent(id: AgentId, topology: Topology = three_agents()) -> Agent {
+fn agent(id: AgentId, topology: Topology = three_agents(), recheck: Interval? = none) -> Agent {
   var rng = random.new(1)
-  Agent(topology, id, 1, edit rng)
+  Agent(topology, id, 1, recheck, edit rng)
 }
 
 fn Agent.plan_at(edit self, tick: Int) {
@@ -40,6 +40,24 @@ test "an agent runs its own checks once, and a spare probe when gossip asks for 
   expect helper.due_probes(three_agents()) == []
   helper.receive(alarmed_agent().ledger)
   expect helper.due_probes(three_agents()) == [1]
+}
+
+test "it rechecks only its own failures, counting from the last run, until they pass" {
+  var owner = agent(0, recheck: 10), peer = agent(1, recheck: 10)
+  expect owner.due_rechecks(three_agents(), 50) == []
+
+  owner.record(0, false, Stamp { tick: 3 })
+  peer.receive(owner.ledger)
+  expect owner.due_rechecks(three_agents(), 12) == []
+  expect owner.due_rechecks(three_agents(), each(13, 50)) == [0]
+  expect peer.due_rechecks(three_agents(), 50) == []
+
+  owner.record(0, false, Stamp { tick: 50, is_recheck: true })
+  expect owner.due_rechecks(three_agents(), 59) == []
+  owner.record(0, true, Stamp { tick: 60, is_recheck: true })
+  expect owner.due_rechecks(three_agents(), 99) == []
+
+  expect alarmed_agent().due_rechecks(three_agents(), 50) == []
 }
 
 test "it waits to hear from the owner of a telling probe, and then does without" {
@@ -94,8 +112,9 @@ test "planning only when there's news or a deadline asks for what planning in ev
 ) {
   var rng = random.new(seed)
   topology = random_topology(each(Shape.all), edit rng)
-  var agents = List.filled_by(topology.agents.size, id => agent(id, topology))
-  for _ in 0..4 * patience {
+  recheck: Interval? = each(none, 5)
+  var agents = List.filled_by(topology.agents.size, id => agent(id, topology, recheck))
+  for tick in 0..4 * patience {
     // Gossip is scarce, and agents are often slow to run their probes, so many deadlines pass.
     gossip = copy agents[rng.below(agents.size)].ledger
     agents[rng.below(agents.size)].receive(gossip)
@@ -103,8 +122,12 @@ test "planning only when there's news or a deadline asks for what planning in ev
       thrifty.begin_tick()
       if rng.chance(0.1) {
         for probe in thrifty.due_probes(topology) {
-          thrifty.record(probe, rng.chance(0.3), Stamp {})
+          thrifty.record(probe, rng.chance(0.3), Stamp { tick })
         }
+      }
+
+      for probe in thrifty.due_rechecks(topology, tick) {
+        thrifty.record(probe, rng.chance(0.2), Stamp { tick, is_recheck: true })
       }
 
       var eager = Agent { ..thrifty, next_plan: 0 }

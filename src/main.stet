@@ -1,4 +1,4 @@
-// which-link [FILE] [--seed N] [--ticks N] [--full]
+// which-link [FILE] [--seed N] [--ticks N] [--recheck N] [--full]
 //
 // Reads a scenario, runs its agents on a simulated network, and prints each round's diagnoses.
 import cli
@@ -19,6 +19,7 @@ data Options {
   file: cli.File?,           // the scenario, which is otherwise read from standard input
   seed: Int = 1,             // decides the order of gossip, and which of it is lost or late
   ticks: RoundLength = 120,  // how long each round lasts
+  recheck: agent.Interval?,  // rerun each failed probe every N ticks, until it passes
   full: Bool,                // print long lists of names in full
 }
 
@@ -37,7 +38,7 @@ fn read_scenario(file: cli.File?) -> Scenario {
 fn run(options: Options) {
   given = read_scenario(options.file)
   detail: Detail = if options.full { :full } else { :brief }
-  var simulation = Simulation(given.topology, options.ticks, options.seed)
+  var simulation = Simulation(given.topology, options.ticks, options.seed, options.recheck)
   io.with_stdout(print => {
     for at, conditions in given.rounds {
       if at > 0 { print("\n") }

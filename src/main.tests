@@ -153,3 +153,24 @@ test "an agent that has just woken doesn't give up on a peer that it has hardly 
     expect output.contains("Could narrow it down, but the round ended first: b-web\n")
   })
 }
+
+test "--recheck has the same range and refusals as --ticks" with scenarios {
+  with_tool(() => {
+    value = each("0", "-1", "4294967297", "1.5", "soon", "")
+    refusal = run_command("office --ticks {value}")
+    expect refusal.exit_code == 2
+    expect run_command("office --recheck {value}")
+      == CommandResult { exit_code: 2, stderr: refusal.stderr.replace("--ticks", "--recheck") }
+    expect run_command("office --recheck 0").stderr.contains("1 to 4294967296")
+  })
+}
+
+test "rechecks are counted just before the gossip, even when there are none" with scenarios {
+  with_tool(() => {
+    expect run_command("office --recheck 1").stdout
+      .contains("and it failed\n    Rechecks: 0 passed, 355 failed\n    Gossip: ")
+    expect run_command("office --recheck 4294967296").stdout
+        .count("\n    Rechecks: 0 passed, 0 failed\n    Gossip: ")
+      == 4
+  })
+}

@@ -16,7 +16,7 @@ pub fn describe(topology: Topology, round: Round, detail: Detail) -> Text {
   page.line(0, "Round {round.number}")
   page.line(1, "What happened")
   page.list(2, "Damage", damage_words(topology, round.conditions))
-  add_record(edit page, topology, round.record)
+  add_record(edit page, topology, round.record, round.has_rechecks)
 
   // Agents that have the same to say share one diagnosis. It's partial if they're missing reports,
   // which might have cleared some of their suspects.
@@ -69,7 +69,7 @@ fn outage_words(topology: Topology, outage: Outage) -> Text {
   words
 }
 
-fn add_record(edit page: Page, topology: Topology, record: Record) {
+fn add_record(edit page: Page, topology: Topology, record: Record, has_rechecks: Bool) {
   checks = record.runs.filter(run => topology.probes[run.probe].is_routine)
   passed = checks.count(run => run.has_passed)
   page.line(2, "Routine checks: {passed} passed, {checks.size - passed} failed")
@@ -82,6 +82,10 @@ fn add_record(edit page: Page, topology: Topology, record: Record) {
       2,
       "Tick {run.tick}: {topology.agent_name(probe.owner)} ran {probe.name} on request, and it {outcome}",
     )
+  }
+
+  if has_rechecks {
+    page.line(2, "Rechecks: {record.rechecks.passed} passed, {record.rechecks.failed} failed")
   }
 
   stale = if record.stale > 0 { ", {record.stale} from an earlier round ignored" } else { "" }

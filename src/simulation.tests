@@ -98,6 +98,77 @@ test "whatever goes wrong, agents only hold results of probes that ran in that r
   }
 }
 
+// A slow model of the reruns that follow a probe's first run, in a round of 30 ticks.
+fn reruns_after(
+  first: Run,
+  interval: Int,
+  topology: Topology,
+  conditions: Conditions,
+) -> List<Run> {
+  probe = topology.probes[first.probe]
+  var last = first, reruns = List<Run>()
+  for tick in first.tick..30 {
+    troubles = conditions.at(tick).troubles
+    if last.has_passed or tick - last.tick < interval or troubles.has(:stopped(probe.owner)) {
+      continue
+    }
+
+    is_cut = probe.links.any(link => troubles.has(:down(link)))
+    last = Run { ..first, tick, has_passed: not is_cut and not troubles.has(:blocked(first.probe)) }
+    reruns.push(last)
+  }
+
+  reruns
+}
+
+test "whatever goes wrong, rechecks run on time, and agents only hold real runs with their ticks" (
+  seed: Int,
+) {
+  var rng = random.new(seed)
+  topology = random_topology(each(Shape.all), edit rng)
+  interval = rng.between(1, 12)
+  var simulation = Simulation(topology, 30, seed, interval)
+  for _ in 0..3 {
+    conditions = random_chaos(topology, edit rng)
+    round = simulation.run_round(conditions)
+    firsts = round.record.runs
+    expect Set.of(firsts.map(run => run.probe)).size == firsts.size
+
+    reruns = firsts.flat_map(first => reruns_after(first, interval, topology, conditions))
+    expect round.record.rechecks.passed == reruns.count(run => run.has_passed)
+    expect round.record.rechecks.failed == reruns.count(run => not run.has_passed)
+
+    for agent in round.running {
+      for probe, status in agent.ledger.statuses {
+        if status is :unasked | :requested { continue }
+        stamp = agent.ledger.stamps[probe]
+        held = Run { probe, tick: stamp.tick, has_passed: status is :passed }
+        expect if stamp.is_recheck { reruns.has(held) } else { firsts.has(held) }
+        if topology.probes[probe].owner == agent.id {
+          expect (firsts + reruns).last_where(run => run.probe == probe) == held
+        }
+      }
+    }
+  }
+}
+
+test "however late the gossip, a longer round never leaves an agent with an older result" (
+  seed: Int,
+) {
+  var rng = random.new(seed)
+  topology = random_topology(each(Shape.all), edit rng)
+  conditions = Conditions { ..with_dead(random_links(topology, edit rng)), delay: 12 }
+  length = rng.between(1, 30)
+  var short = Simulation(topology, length, seed, 2)
+  var long = Simulation(topology, length + 1, seed, 2)
+  (before, after) = (short.run_round(conditions).running, long.run_round(conditions).running)
+  for id, agent in before {
+    for probe, stamp in agent.ledger.stamps {
+      expect after[id].ledger.stamps[probe].tick >= stamp.tick
+    }
+  }
+}
+
 // The highest site that this one can still reach, which names its piece of the tree.
 fn piece_of(site: Size, topology: Topology, down: [LinkId]) -> Size {
   if site == 0 or down.has(site - 1) {
