@@ -1,5 +1,5 @@
 // Puts one agent's diagnosis into words.
-import ./ledger { Status }
+import ./ledger { Stamp, Status }
 import ./page { Detail, Page }
 import ./planner { Prospect }
 import ./statements { Account, Bets, Statement, Verdict }
@@ -8,15 +8,16 @@ import ./topology { LinkId, Topology }
 pub fn describe(
   topology: Topology,
   statuses: [Status],
+  stamps: [Stamp],
   prospects: [Prospect],
   detail: Detail,
 ) -> Text {
   // Every statement is printed, and nothing else is.
-  claim if statements.list(topology.probes, statuses, prospects) returns said {
+  claim if statements.list(topology.probes, statuses, stamps, prospects) returns said {
     result == said.map(statement => in_words(statement, topology, detail)).join("")
   }
 
-  said = statements.list(topology.probes, statuses, prospects)
+  said = statements.list(topology.probes, statuses, stamps, prospects)
   said.map(statement => in_words(statement, topology, detail)).join("")
 }
 
@@ -27,7 +28,9 @@ fn in_words(statement: Statement, topology: Topology, detail: Detail) -> Text {
       2,
       "Reports: {tally.passed} passed, {tally.failed} failed, {tally.missing} never arrived",
     )
+    :recovered(probes) => page.sample(2, "Failed, then passed", topology.probe_names(probes))
     :no_failure => page.line(2, "No failure was reported.")
+    :no_failure_remains => page.line(2, "No failure remains.")
     :fault(account) => add_account(edit page, topology, account)
     :contradiction(named) => {
       name = topology.probes[named.failed].name

@@ -1,4 +1,5 @@
 import random
+import ./damage { Tick }
 import ./printout { Printout }
 import ./topology { Link, Probe, ProbeId }
 import ./worlds { World, is_cut, probes_over }
@@ -17,6 +18,7 @@ fn lines_for(
   results: [(List<LinkId>, Status)],
   unasked: Prospect = :available,
   detail: Detail = :full,
+  stamps: [Stamp] = [],
 ) -> List<Text> {
   topology = star(probes_over(results.map(result => result.0)), 200)
   prospects = results.map(result => match result.1 {
@@ -25,7 +27,7 @@ fn lines_for(
     :passed | :failed => :reported
   })
 
-  describe(topology, results.map(result => result.1), prospects, detail)
+  describe(topology, results.map(result => result.1), stamps, prospects, detail)
     .lines()
     .map(line => "{line.trim()}")
 }
@@ -36,6 +38,22 @@ test "missing reports are named, and aren't failures" {
     "No failure was reported.",
     "Never arrived, so not counted: p1",
   ]
+}
+
+fn first_run(tick: Tick) -> Stamp { Stamp { tick } }
+
+fn recheck(tick: Tick) -> Stamp { Stamp { tick, is_recheck: true } }
+
+test "only a pass that came from a recheck is named as one" {
+  stamps = [recheck(20), first_run(5), recheck(10)]
+  expect lines_for([([0], :passed), ([1], :passed), ([2], :passed)], stamps: stamps) == [
+    "Reports: 3 passed, 0 failed, 0 never arrived",
+    "Failed, then passed: p0, p2",
+    "No failure remains.",
+  ]
+  expect lines_for([([0], :passed), ([1], :passed), ([2], :failed)], stamps: stamps)[1..3]
+    == ["Failed, then passed: p0", "Broken: hub~2"]
+  expect lines_for([([0], :passed)], stamps: [first_run(5)])[1..] == ["No failure was reported."]
 }
 
 test "a broken link, a link behind it and a contradiction" {
@@ -156,7 +174,7 @@ fn printed_for(world: World, seed: Int) -> (Printout, List<Prospect>) {
   })
 
   topology = star(world.probes, 8)
-  (Printout(describe(topology, world.statuses, prospects, :full), topology), prospects)
+  (Printout(describe(topology, world.statuses, [], prospects, :full), topology), prospects)
 }
 
 test "the words account for each report once, and blame no link on a path that passed" (seed: Int) {
@@ -243,6 +261,7 @@ test "ten thousand failures through one link leave no doubt that it's the smalle
   text = describe(
     star(probes_over(paths), 221),
     List.filled(paths.size, Status.failed),
+    [],
     List.filled(paths.size, Prospect.reported),
     :brief,
   )

@@ -174,3 +174,156 @@ test "rechecks are counted just before the gossip, even when there are none" wit
       == 4
   })
 }
+
+const office_network = """
+  link north router
+  link south router
+  link router switch
+  link switch firewall
+  link firewall web
+  agent north
+  agent south
+  check north-web north router switch firewall web
+  check south-web south router switch firewall web
+  check north-south north router south
+  spare south-switch south router switch
+
+  """
+
+test "a short outage is cleared by a recheck, which the next round forgets" with scenarios {
+  input = office_network + "round\ndown router switch until 1\nround"
+  expected = """
+    Round 1
+      What happened
+        Damage: router~switch down until tick 1
+        Routine checks: 1 passed, 2 failed
+        Tick 2: south ran south-switch on request, and it passed
+        Rechecks: 2 passed, 0 failed
+        Gossip: 240 sent, 0 lost
+      Diagnosis by north, south
+        Reports: 4 passed, 0 failed, 0 never arrived
+        Failed, then passed: north-web, south-web
+        No failure remains.
+
+    Round 2
+      What happened
+        Damage: none
+        Routine checks: 3 passed, 0 failed
+        Rechecks: 0 passed, 0 failed
+        Gossip: 240 sent, 0 lost, 2 from an earlier round ignored
+      Diagnosis by north, south
+        Reports: 3 passed, 0 failed, 0 never arrived
+        No failure was reported.
+
+    """
+  with_tool(() => {
+    expect run_command("--recheck 10", input: input) == CommandResult { stdout: expected }
+  })
+}
+
+test "a lasting fault is still called broken, and a blocked probe is still a contradiction"
+    with scenarios {
+  input = office_network + "round\ndown router switch\nround\nblock north-web"
+  expected = """
+    Round 1
+      What happened
+        Damage: router~switch down
+        Routine checks: 1 passed, 2 failed
+        Tick 2: south ran south-switch on request, and it failed
+        Rechecks: 0 passed, 33 failed
+        Gossip: 240 sent, 0 lost
+      Diagnosis by north, south
+        Reports: 1 passed, 3 failed, 0 never arrived
+        Broken: router~switch
+          Explains 3 failures: north-web, south-web, south-switch
+        Not cleared, but not needed to explain a failure: switch~firewall, firewall~web
+
+    Round 2
+      What happened
+        Damage: north-web blocked
+        Routine checks: 2 passed, 1 failed
+        Rechecks: 0 passed, 11 failed
+        Gossip: 240 sent, 0 lost, 2 from an earlier round ignored
+      Diagnosis by north, south
+        Reports: 2 passed, 1 failed, 0 never arrived
+        Contradiction: north-web failed, but all its links are on paths that passed: south-web,
+            north-south
+
+    """
+  with_tool(() => {
+    expect run_command("--recheck 10", input: input) == CommandResult { stdout: expected }
+  })
+}
+
+test "when one fault heals, the agents narrow down another that it hid" with scenarios {
+  input = """
+    link a b
+    link b c
+    link c d
+    agent a
+    check a-d a b c d
+    spare a-b a b
+    spare a-c a b c
+    round
+    down a b until 15
+    down c d
+    """
+  expected = """
+    Round 1
+      What happened
+        Damage: a~b down until tick 15, c~d down
+        Routine checks: 0 passed, 1 failed
+        Tick 1: a ran a-b on request, and it failed
+        Tick 22: a ran a-c on request, and it passed
+        Rechecks: 1 passed, 12 failed
+        Gossip: 0 sent, 0 lost
+      Diagnosis by a
+        Reports: 2 passed, 1 failed, 0 never arrived
+        Failed, then passed: a-b
+        Broken: c~d
+          Explains 1 failure: a-d
+
+    """
+  with_tool(() => {
+    expect run_command("--recheck 10", input: input) == CommandResult { stdout: expected }
+  })
+}
+
+test "the probes that passed on a recheck are in the scenario's order, and cut short"
+    with scenarios {
+  input = """
+    link a hub
+    link b hub
+    link hub core
+    link core web
+    agent a
+    agent b
+    check ping a hub core web
+    check dns a hub core web
+    check http a hub core web
+    check https a hub core web
+    check smtp a hub core web
+    check imap a hub core web
+    check b-web b hub core web
+    round
+    down a hub until 10
+    """
+  expected = """
+    Round 1
+      What happened
+        Damage: a~hub down until tick 10
+        Routine checks: 1 passed, 6 failed
+        Rechecks: 6 passed, 0 failed
+        Gossip: 240 sent, 20 lost
+      Diagnosis by a, b
+        Reports: 7 passed, 0 failed, 0 never arrived
+        Failed, then passed: ping, dns, http, https and 2 more
+        No failure remains.
+
+    """
+  with_tool(() => {
+    expect run_command("--recheck 10", input: input) == CommandResult { stdout: expected }
+    expect run_command("--recheck 10 --full", input: input).stdout
+      .contains("Failed, then passed: ping, dns, http, https, smtp, imap\n")
+  })
+}

@@ -1,23 +1,30 @@
 // What it takes for each statement of a diagnosis to be true. It's all in terms of the paths and
 // the reports, and not of the clues, so that a slip in working out or passing on the clues can't
 // hide.
-import ./evidence { crosses, has_failed, holds_a_break, is_on_passed_path, is_true_contradiction }
-import ./ledger { Status }
+import ./evidence {
+  crosses, has_failed, has_passed, holds_a_break, is_on_passed_path, is_true_contradiction,
+}
+import ./ledger { Stamp, Status }
 import ./planner { Prospect }
 import ./statements { Account, Statement, Verdict }
-import ./topology { LinkId, Probe }
+import ./topology { LinkId, Probe, ProbeId }
 
 pub spec fn is_true(
   statement: Statement,
   probes: [Probe],
   statuses: [Status],
+  stamps: [Stamp],
   prospects: [Prospect],
 ) -> Bool {
   match statement {
     :reports(tally) => tally.passed == statuses.count(status => status is :passed)
       and tally.failed == statuses.count(status => status is :failed)
       and tally.missing == statuses.count(status => status is :requested)
-    :no_failure => every status in statuses { status is not :failed }
+    :recovered(named) => every id: ProbeId { named.has(id) == has_recovered(statuses, stamps, id) }
+    :no_failure => (every status in statuses { status is not :failed })
+      and every id in 0..statuses.size { not has_recovered(statuses, stamps, id) }
+    :no_failure_remains => (every status in statuses { status is not :failed })
+      and any id in 0..statuses.size { has_recovered(statuses, stamps, id) }
     :fault(account) => is_fair(account.verdict, probes, statuses)
       and explains_its_failures(account, probes, statuses)
       and lists_the_helpful_probes(account, probes, statuses, prospects)
@@ -29,6 +36,10 @@ pub spec fn is_true(
       missing.has(id) == (statuses[id] is :requested)
     }
   }
+}
+
+pub spec fn has_recovered(statuses: [Status], stamps: [Stamp], id: Int) -> Bool {
+  has_passed(statuses, id) and stamps.get(id) is some(stamp) and stamp.is_recheck
 }
 
 pub spec fn names(verdict: Verdict, link: LinkId) -> Bool {

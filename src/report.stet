@@ -39,12 +39,14 @@ pub fn describe(topology: Topology, round: Round, detail: Detail) -> Text {
 fn findings_of(agent: Agent, topology: Topology, detail: Detail) -> Text {
   // It's drawn from the agent's own reports, and from what it could still hope for at the end.
   claim if agent.prospects(topology) returns hopes
-      and findings.describe(topology, agent.ledger.statuses, hopes, detail) returns text {
+      and findings.describe(
+        topology, agent.ledger.statuses, agent.ledger.stamps, hopes, detail,
+      ) returns text {
     result == text
   }
 
   prospects = agent.prospects(topology)
-  findings.describe(topology, agent.ledger.statuses, prospects, detail)
+  findings.describe(topology, agent.ledger.statuses, agent.ledger.stamps, prospects, detail)
 }
 
 fn damage_words(topology: Topology, conditions: Conditions) -> List<Text> {

@@ -7,7 +7,7 @@ import ./diagnosis
 import ./doubts
 import ./evidence { Clue, Contradiction, is_true_clue, say_it_all }
 import ./faults { Fault, is_explained }
-import ./ledger { Status }
+import ./ledger { Stamp, Status }
 import ./meaning
 import ./planner { Prospect }
 import ./topology { LinkId, Probe, ProbeId }
@@ -44,15 +44,26 @@ pub data Account {
 // An empty list takes no words.
 pub type Statement =
   | reports(Tally)
+  | recovered(List<ProbeId>)  // They passed on a recheck.
   | no_failure
+  | no_failure_remains
   | fault(Account)
   | contradiction(Contradiction)
   | masked(List<LinkId>)
   | never_arrived(List<ProbeId>)
 
-pub fn list(probes: [Probe], statuses: [Status], prospects: [Prospect]) -> List<Statement> {
+// There are no stamps without rechecks.
+pub fn list(
+  probes: [Probe],
+  statuses: [Status],
+  stamps: [Stamp],
+  prospects: [Prospect],
+) -> List<Statement> {
   require statuses.size == probes.size, prospects.size == probes.size
-  claim every statement in result { meaning.is_true(statement, probes, statuses, prospects) }
+  require stamps.size == 0 or stamps.size == probes.size
+  claim every statement in result {
+    meaning.is_true(statement, probes, statuses, stamps, prospects)
+  }
 
   // Every failed path is explained, or is named with the results that contradict it.
   claim every id in 0..statuses.size {
@@ -61,8 +72,9 @@ pub fn list(probes: [Probe], statuses: [Status], prospects: [Prospect]) -> List<
     }
   }
 
-  // The reports are always counted, and those that never arrived are named.
+  // The reports are always counted, and those that passed on a recheck or never arrived are named.
   claim any statement in result { statement is :reports(_) }
+  claim any statement in result { statement is :recovered(_) }
   claim any statement in result { statement is :never_arrived(_) }
 
   found = diagnosis.diagnose(probes, statuses)
@@ -76,8 +88,12 @@ pub fn list(probes: [Probe], statuses: [Status], prospects: [Prospect]) -> List<
   clues = found.faults.flat_map(fault => fault.clues)
   survey = doubts.Survey(clues, probes, prospects)
 
-  var said: List<Statement> = [:reports(tally)]
-  if tally.failed == 0 { said.push(:no_failure) }
+  recovered = passed_on_recheck(statuses, stamps)
+  var said: List<Statement> = [:reports(tally), :recovered(recovered)]
+  if tally.failed == 0 {
+    said.push(if recovered.is_empty() { :no_failure } else { :no_failure_remains })
+  }
+
   for at, fault in found.faults {
     invariant every done in found.faults[..at] {
       every clue in done.clues {
@@ -111,6 +127,19 @@ fn probes_with(wanted: Status, statuses: [Status]) -> List<ProbeId> {
   var probes = List<ProbeId>()
   for probe, status in statuses {
     if status == wanted { probes.push(probe) }
+  }
+
+  probes
+}
+
+fn passed_on_recheck(statuses: [Status], stamps: [Stamp]) -> List<ProbeId> {
+  claim every id: ProbeId {
+    result.has(id) == meaning.has_recovered(statuses, stamps, id)
+  }
+
+  var probes = List<ProbeId>()
+  for probe, stamp in stamps {
+    if stamp.is_recheck and statuses[probe] is :passed { probes.push(probe) }
   }
 
   probes
@@ -205,11 +234,13 @@ fn left_out(suspects: [LinkId], shown: [Bet]) -> List<LinkId> {
 pub proof fn no_false_alarm(
   probes: [Probe],
   statuses: [Status],
+  stamps: [Stamp],
   prospects: [Prospect],
   down: [LinkId],
 ) {
   require diagnosis.are_faithful(probes, statuses, down), prospects.size == probes.size
-  claim if list(probes, statuses, prospects) returns said {
+  require stamps.size == 0 or stamps.size == probes.size
+  claim if list(probes, statuses, stamps, prospects) returns said {
     every statement in said { not is_false_alarm(statement, down) }
   }
 }
