@@ -47,7 +47,7 @@ fn in_words(statement: Statement, topology: Topology, detail: Detail) -> Text {
 }
 
 fn add_account(edit page: Page, topology: Topology, account: Account) {
-  add_verdict(edit page, topology, account.verdict)
+  add_verdict(edit page, topology, account.verdict, account.is_unconfirmed)
   count = account.failures.size.with_noun("failure", "failures")
   page.sample(3, "Explains {count}", topology.probe_names(account.failures))
   for links in account.lookalikes {
@@ -62,12 +62,13 @@ fn add_account(edit page: Page, topology: Topology, account: Account) {
   page.sample(3, "Could narrow it down, but the round ended first", unfinished)
 }
 
-// "Broken" is kept for what follows from the reports.
-fn add_verdict(edit page: Page, topology: Topology, verdict: Verdict) {
+// "Broken" is kept for what follows from the reports, and with rechecks, for what they confirm.
+fn add_verdict(edit page: Page, topology: Topology, verdict: Verdict, is_unconfirmed: Bool) {
+  label = if is_unconfirmed { "Unconfirmed" } else { "Broken" }
   match verdict {
-    :broken(link) => page.line(2, "Broken: {topology.link_name(link)}")
+    :broken(link) => page.line(2, "{label}: {topology.link_name(link)}")
     :at_least_one(links) =>
-      page.line(2, "Broken: at least one of {topology.link_names(links).join(", ")}")
+      page.line(2, "{label}: at least one of {topology.link_names(links).join(", ")}")
     :likely(bets) => add_bets(edit page, topology, bets)
   }
 }

@@ -56,6 +56,32 @@ test "only a pass that came from a recheck is named as one" {
   expect lines_for([([0], :passed)], stamps: [first_run(5)])[1..] == ["No failure was reported."]
 }
 
+test "a failure is confirmed by a failed recheck, unless a pass on its path is newer" {
+  results: List<(List<LinkId>, Status)> = [([0, 1], :failed), ([0], :passed)]
+  expect lines_for(results, stamps: [first_run(10), first_run(5)])[1] == "Unconfirmed: hub~1"
+  expect lines_for(results, stamps: [recheck(10), first_run(each(5, 10))])[1] == "Broken: hub~1"
+  expect lines_for(results, stamps: [recheck(10), first_run(11)])[1] == "Unconfirmed: hub~1"
+
+  // It's the newest pass over a link that counts, wherever it's listed, and none elsewhere does.
+  more: List<(List<LinkId>, Status)> = results + [([0], :passed), ([2], :passed)]
+  expect lines_for(more, stamps: [recheck(10), first_run(11), first_run(5), first_run(0)])[1]
+    == "Unconfirmed: hub~1"
+  expect lines_for(more, stamps: [recheck(10), first_run(5), first_run(5), first_run(11)])[1]
+    == "Broken: hub~1"
+}
+
+test "one confirmed failure is enough, if it has just the links that are named" {
+  results: List<(List<LinkId>, Status)> = [
+    ([0, 1], :failed),
+    ([1, 0], :failed),
+    ([0, 1, 2], :failed),
+  ]
+  expect lines_for(results, stamps: [first_run(0), recheck(10), first_run(0)])[1]
+    == "Broken: at least one of hub~0, hub~1"
+  expect lines_for(results, stamps: [first_run(0), first_run(0), recheck(10)])[1]
+    == "Unconfirmed: at least one of hub~0, hub~1"
+}
+
 test "a broken link, a link behind it and a contradiction" {
   expect lines_for([([0, 1], :failed), ([0], :failed), ([2], :failed), ([2, 3], :passed)]) == [
     "Reports: 1 passed, 3 failed, 0 never arrived",
@@ -165,7 +191,7 @@ test "a tangle that's too hard to search still gets an explanation, with a warni
 }
 
 // Each probe that has no report gets a prospect at random.
-fn printed_for(world: World, seed: Int) -> (Printout, List<Prospect>) {
+fn printed_for(world: World, seed: Int, stamps: [Stamp] = []) -> (Printout, List<Prospect>) {
   var rng = random.new(~seed)
   prospects = world.statuses.map(status => if status is :passed | :failed {
     Prospect.reported
@@ -174,7 +200,7 @@ fn printed_for(world: World, seed: Int) -> (Printout, List<Prospect>) {
   })
 
   topology = star(world.probes, 8)
-  (Printout(describe(topology, world.statuses, [], prospects, :full), topology), prospects)
+  (Printout(describe(topology, world.statuses, stamps, prospects, :full), topology), prospects)
 }
 
 test "the words account for each report once, and blame no link on a path that passed" (seed: Int) {
@@ -211,6 +237,33 @@ test "the words account for each report once, and blame no link on a path that p
       expect world.all_explanations().all(down => down.any(link => fault.suspects().has(link)))
     }
   }
+}
+
+test "rechecks decide which verdicts are confirmed and what passed again, and nothing else" (
+  seed: Int,
+) {
+  world = World(seed)
+  var rng = random.new(seed +% 1)
+  stamps = world.probes.map(_ => Stamp { tick: rng.below(4), is_recheck: rng.chance(0.6) })
+  (passed, failed) = (world.ids_that(:passed), world.ids_that(:failed))
+  confirmed = failed.filter(id => {
+    later = passed.filter(pass => stamps[pass].tick > stamps[id].tick)
+    stamps[id].is_recheck
+      and not later.any(pass => is_cut(world.probes[pass], world.probes[id].links))
+  })
+
+  var expected = printed_for(world, seed).0
+  expect not expected.faults.any(fault => fault.is_unconfirmed)
+  for edit fault in expected.faults {
+    fault.is_unconfirmed = fault.is_certain and not confirmed.any(id => {
+      world.uncleared().filter(link => world.probes[id].links.has(link)) == fault.suspects()
+    })
+  }
+
+  expected.recovered = passed.filter(id => stamps[id].is_recheck)
+  expected.has_no_failure = failed.is_empty() and expected.recovered.is_empty()
+  expected.has_none_left = failed.is_empty() and not expected.recovered.is_empty()
+  expect printed_for(world, seed, stamps).0 == expected
 }
 
 // Whichever links are broken, `other` could be broken in place of `one`, and these probes would

@@ -327,3 +327,122 @@ test "the probes that passed on a recheck are in the scenario's order, and cut s
       .contains("Failed, then passed: ping, dns, http, https, smtp, imap\n")
   })
 }
+
+test "a verdict is only confirmed by a failure with just its links" with scenarios {
+  input = office_network + "round\ndown router switch\nround\ndown firewall web"
+  expected = """
+    Round 1
+      What happened
+        Damage: router~switch down
+        Routine checks: 1 passed, 2 failed
+        Tick 2: south ran south-switch on request, and it failed
+        Rechecks: 0 passed, 2 failed
+        Gossip: 24 sent, 0 lost
+      Diagnosis by north, south
+        Reports: 1 passed, 3 failed, 0 never arrived
+        Unconfirmed: router~switch
+          Explains 3 failures: north-web, south-web, south-switch
+        Not cleared, but not needed to explain a failure: switch~firewall, firewall~web
+
+    Round 2
+      What happened
+        Damage: firewall~web down
+        Routine checks: 1 passed, 2 failed
+        Tick 2: south ran south-switch on request, and it passed
+        Rechecks: 0 passed, 2 failed
+        Gossip: 24 sent, 0 lost, 2 from an earlier round ignored
+      Diagnosis by north, south
+        Reports: 2 passed, 2 failed, 0 never arrived
+        Broken: at least one of switch~firewall, firewall~web
+          Explains 2 failures: north-web, south-web
+          No available probe can tell apart: switch~firewall, firewall~web
+
+    """
+  with_tool(() => {
+    expect run_command("--recheck 10 --ticks 12", input: input)
+      == CommandResult { stdout: expected }
+  })
+}
+
+test "a failure that's older than a pass on its path confirms nothing" with scenarios {
+  input = """
+    link a hub
+    link b hub
+    link hub core
+    link core web
+    agent a
+    agent b
+    check a-web a hub core web
+    check b-web b hub core web
+    round
+    down hub core until 18
+    stop a from 15
+    """
+  expected = """
+    Round 1
+      What happened
+        Damage: hub~core down until tick 18, a stopped from tick 15
+        Routine checks: 0 passed, 2 failed
+        Rechecks: 1 passed, 2 failed
+        Gossip: 135 sent, 105 lost
+      Diagnosis by b
+        Reports: 1 passed, 1 failed, 0 never arrived
+        Failed, then passed: b-web
+        Unconfirmed: a~hub
+          Explains 1 failure: a-web
+      Stopped, so no diagnosis: a
+
+    """
+  with_tool(() => {
+    expect run_command("--recheck 10", input: input) == CommandResult { stdout: expected }
+  })
+}
+
+test "a stopped agent rechecks in its first tick back, and counts on from there" with scenarios {
+  input = """
+    link a b
+    link b c
+    link c d
+    agent a
+    check a-d a b c d
+    spare a-b a b
+    round
+    down c d
+    stop a from 5 until 22
+    round
+    down c d
+    stop a until 32
+    """
+  expected = """
+    Round 1
+      What happened
+        Damage: c~d down, a stopped from tick 5 until tick 22
+        Routine checks: 0 passed, 1 failed
+        Tick 1: a ran a-b on request, and it passed
+        Rechecks: 0 passed, 2 failed
+        Gossip: 0 sent, 0 lost
+      Diagnosis by a
+        Reports: 1 passed, 1 failed, 0 never arrived
+        Broken: at least one of b~c, c~d
+          Explains 1 failure: a-d
+          No available probe can tell apart: b~c, c~d
+
+    Round 2
+      What happened
+        Damage: c~d down, a stopped until tick 32
+        Routine checks: 0 passed, 1 failed
+        Tick 33: a ran a-b on request, and it passed
+        Rechecks: 0 passed, 0 failed
+        Gossip: 0 sent, 0 lost
+      Diagnosis by a
+        Reports: 1 passed, 1 failed, 0 never arrived
+        Unconfirmed: at least one of b~c, c~d
+          Explains 1 failure: a-d
+          No available probe can tell apart: b~c, c~d
+
+    """
+  with_tool(() => {
+    expect run_command("--recheck 10 --ticks 42", input: input)
+      == CommandResult { stdout: expected }
+  })
+}

@@ -1,6 +1,7 @@
 // What it takes for each statement of a diagnosis to be true. It's all in terms of the paths and
 // the reports, and not of the clues, so that a slip in working out or passing on the clues can't
 // hide.
+import ./confirmations { is_confirmed, is_uncleared }
 import ./evidence {
   crosses, has_failed, has_passed, holds_a_break, is_on_passed_path, is_true_contradiction,
 }
@@ -26,6 +27,7 @@ pub spec fn is_true(
     :no_failure_remains => (every status in statuses { status is not :failed })
       and any id in 0..statuses.size { has_recovered(statuses, stamps, id) }
     :fault(account) => is_fair(account.verdict, probes, statuses)
+      and account.is_unconfirmed == is_unconfirmed(account.verdict, probes, statuses, stamps)
       and explains_its_failures(account, probes, statuses)
       and lists_the_helpful_probes(account, probes, statuses, prospects)
       and lists_only_lookalikes(account, probes, statuses, prospects)
@@ -66,6 +68,20 @@ pub spec fn is_fair(verdict: Verdict, probes: [Probe], statuses: [Status]) -> Bo
       :at_least_one(links) => holds_a_break(probes, statuses, links)
       :likely(_) => true
     }
+}
+
+// With rechecks, "Broken" needs a confirmed failure whose uncleared links are just those it names.
+pub spec fn is_unconfirmed(
+  verdict: Verdict,
+  probes: [Probe],
+  statuses: [Status],
+  stamps: [Stamp],
+) -> Bool {
+  stamps.size > 0 and verdict is not :likely(_) and not any id in 0..probes.size {
+    is_confirmed(probes, statuses, stamps, id) and every link: LinkId {
+      names(verdict, link) == is_uncleared(probes, statuses, id, link)
+    }
+  }
 }
 
 pub spec fn explains_its_failures(account: Account, probes: [Probe], statuses: [Status]) -> Bool {

@@ -4,6 +4,7 @@ import ./topology { LinkId, ProbeId, Topology }
 
 pub data PrintedFault {
   is_certain: Bool,                        // "Broken", and not just "Likely broken"
+  is_unconfirmed: Bool = false,            // "Unconfirmed" in place of "Broken"
   explanations: List<List<List<LinkId>>>,  // In each, one link of every list is broken.
   other_suspects: List<LinkId> = [],
   failures: List<ProbeId> = [],
@@ -15,7 +16,9 @@ pub data PrintedFault {
 
 pub data Printout {
   reports: Text = "",
+  recovered: List<ProbeId> = [],
   has_no_failure: Bool = false,
+  has_none_left: Bool = false,
   faults: List<PrintedFault> = [],
   contradictions: List<(ProbeId, List<ProbeId>)> = [],
   masked: List<LinkId> = [],
@@ -52,10 +55,16 @@ fn Printout.read_line(edit self, label: Str, rest: Str, topology: Topology) {
   match label {
     "Reports" => @reports = rest
     "No failure was reported." => @has_no_failure = true
-    "Broken" => {
+    "Failed, then passed" => @recovered += probes_in(rest, topology)
+    "No failure remains." => @has_none_left = true
+    "Broken" | "Unconfirmed" => {
       links = links_in(rest.trim_prefix("at least one of "), ", ", topology)
       if links.size > 1 and not rest.starts_with("at least one of ") { panic("which of {rest}?") }
-      @faults.push(PrintedFault { is_certain: true, explanations: [[links]] })
+      @faults.push(PrintedFault {
+        is_certain: true,
+        is_unconfirmed: label == "Unconfirmed",
+        explanations: [[links]],
+      })
     }
     "Likely broken" => @faults.push(PrintedFault {
       is_certain: false,

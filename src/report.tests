@@ -46,7 +46,7 @@ test "whatever goes wrong, each agent is named once, over what its own reports s
   var rng = random.new(seed)
   topology = random_topology(each(Shape.all), edit rng)
   length = rng.between(1, 30)
-  var simulation = Simulation(topology, length, seed)
+  var simulation = Simulation(topology, length, seed, each(none, 4))
   agents: List<AgentId> = List.filled_by(topology.agents.size, id => id)
   probes: List<ProbeId> = List.filled_by(topology.probes.size, id => id)
   for _ in 0..3 {
@@ -92,6 +92,30 @@ test "when the damage moves between rounds, no round's report sends anyone to a 
     for section in read_report(topology, round).0 {
       expect section.printed.contradictions.is_empty()
       expect section.printed.faults.all(fault => fault.suspects().any(link => down.has(link)))
+    }
+  }
+}
+
+test "with rechecks, no link that stayed up is called broken, whenever the others come back" (
+  seed: Int,
+) {
+  var rng = random.new(seed)
+  topology = random_topology(each(Shape.all), edit rng)
+  var simulation = Simulation(topology, rng.between(5, 40), seed, rng.between(1, 10))
+  for _ in 0..3 {
+    var conditions = random_chaos(topology, edit rng)
+    conditions.outages.retain(outage => outage.trouble is :stopped(_))
+    down = random_links(topology, edit rng)
+    for link in down {
+      conditions.outages.push(Outage { trouble: :down(link), until: rng.between(1, 40) })
+    }
+
+    for section in read_report(topology, simulation.run_round(conditions)).0 {
+      for fault in section.printed.faults {
+        if fault.is_certain and not fault.is_unconfirmed {
+          expect fault.suspects().any(link => down.has(link))
+        }
+      }
     }
   }
 }

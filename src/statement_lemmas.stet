@@ -35,6 +35,19 @@ spec fn are_failures_of(failures: [ProbeId], fault: Fault) -> Bool {
     }
 }
 
+spec fn are_confirmations_of(
+  confirmed: Confirmations?,
+  probes: [Probe],
+  statuses: [Status],
+  stamps: [Stamp],
+) -> Bool {
+  if confirmed is some(failures) {
+    stamps.size > 0 and failures.is_of(probes, statuses, stamps)
+  } else {
+    stamps.size == 0
+  }
+}
+
 // The clues and the reports agree about which probes are bound to fail.
 spec fn agree_on_paths(clues: [Clue], probes: [Probe], statuses: [Status]) -> Bool {
   every probe in probes {

@@ -2,6 +2,7 @@
 // that claims can be about what's printed.
 part statement_lemmas
 
+import ./confirmations { Confirmations }
 import ./covers
 import ./diagnosis
 import ./doubts
@@ -34,6 +35,7 @@ pub type Verdict = broken(LinkId) | at_least_one(List<LinkId>) | likely(Bets)
 // All that's said of one fault.
 pub data Account {
   verdict: Verdict,
+  is_unconfirmed: Bool,     // It needs a recheck's support to be called "Broken", and has none.
   failures: List<ProbeId>,  // those that it explains
   lookalikes: List<List<LinkId>>,
   cannot_narrow: Bool,          // It says that no available probe can narrow the fault down.
@@ -87,6 +89,7 @@ pub fn list(
 
   clues = found.faults.flat_map(fault => fault.clues)
   survey = doubts.Survey(clues, probes, prospects)
+  confirmed = if stamps.is_empty() { none } else { Confirmations(probes, statuses, stamps) }
 
   recovered = passed_on_recheck(statuses, stamps)
   var said: List<Statement> = [:reports(tally), :recovered(recovered)]
@@ -103,7 +106,9 @@ pub fn list(
       }
     }
 
-    said.push(:fault(account_of(fault, survey, clues, probes, statuses, prospects)))
+    said.push(
+      :fault(account_of(fault, survey, confirmed, clues, probes, statuses, stamps, prospects))
+    )
   }
 
   // The faults account for every failure but the contradicted ones, which come next.
@@ -148,14 +153,18 @@ fn passed_on_recheck(statuses: [Status], stamps: [Stamp]) -> List<ProbeId> {
 fn account_of(
   fault: Fault,
   survey: doubts.Survey,
+  confirmed: Confirmations?,
   clues: [Clue],
   probes: [Probe],
   statuses: [Status],
+  stamps: [Stamp],
   prospects: [Prospect],
 ) -> Account {
   proved require is_explained(fault),
     every clue in fault.clues { is_true_clue(probes, statuses, clue) }
   proved require say_it_all(clues, probes, statuses), survey.is_of(clues, probes, prospects)
+  proved require are_confirmations_of(confirmed, probes, statuses, stamps)
+  claim result.is_unconfirmed == meaning.is_unconfirmed(result.verdict, probes, statuses, stamps)
   claim meaning.lists_the_helpful_probes(result, probes, statuses, prospects)
   claim meaning.lists_only_lookalikes(result, probes, statuses, prospects)
   claim meaning.lists_every_lookalike(result, probes, statuses, prospects)
@@ -167,8 +176,11 @@ fn account_of(
 
   open = doubts.about(fault, survey, clues, probes, prospects)
   unfinished = open.untried.filter(probe => prospects[probe] is not :out_of_reach)
+  verdict = verdict_on(fault)
+  proof verdict_is_fair(verdict, fault, probes, statuses)
   account = Account {
-    verdict: verdict_on(fault),
+    verdict,
+    is_unconfirmed: is_unconfirmed(verdict, confirmed, probes, statuses, stamps),
     failures: failures_of(fault),
     lookalikes: open.lookalikes,
     cannot_narrow: unfinished.is_empty() and fault.clues.size > 1,
@@ -176,7 +188,6 @@ fn account_of(
     unfinished,
   }
 
-  proof verdict_is_fair(account.verdict, fault, probes, statuses)
   proof failures_are_explained(account, fault, probes, statuses)
   proof breaks_on_paths(clues, probes, statuses)
   proof misses_no_lookalike(account, fault, clues, probes, statuses, prospects)
@@ -204,6 +215,26 @@ fn verdict_on(fault: Fault) -> Verdict {
     quality: fault.quality,
     other_suspects: left_out(faults.suspects_of(fault.clues), shown),
   })
+}
+
+// Nothing needs confirming without rechecks. The last three are only for the claim.
+fn is_unconfirmed(
+  verdict: Verdict,
+  confirmed: Confirmations?,
+  probes: [Probe],
+  statuses: [Status],
+  stamps: [Stamp],
+) -> Bool {
+  proved require are_confirmations_of(confirmed, probes, statuses, stamps)
+  proved require meaning.is_fair(verdict, probes, statuses)
+  claim result == meaning.is_unconfirmed(verdict, probes, statuses, stamps)
+
+  failures = confirmed else return false
+  match verdict {
+    :broken(link) => not failures.confirm([link])
+    :at_least_one(links) => not failures.confirm(links)
+    :likely(_) => false
+  }
 }
 
 fn first_explanations(fault: Fault) -> List<Bet> {
