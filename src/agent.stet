@@ -189,8 +189,15 @@ fn Agent.picks(self, topology: Topology) -> List<ProbeId> {
     result == best
   }
 
+  // With rechecks, there can be news in every tick, long after the last useful probe has run.
+  prospects = @prospects(topology)
+  if @recheck is not none
+      and not planner.has_options(topology.probes, @ledger.statuses, prospects) {
+    return []
+  }
+
   gathered = evidence.gather(topology.probes, @ledger.statuses)
-  picks = planner.next_probes(topology.probes, gathered, @prospects(topology))
+  picks = planner.next_probes(topology.probes, gathered, prospects)
   prove every id in picks {
     not evidence.holds_a_break(topology.probes, @ledger.statuses, topology.probes[id].links)
   } by {

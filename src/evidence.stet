@@ -158,7 +158,7 @@ pub fn gather(probes: [Probe], statuses: [Status]) -> Evidence {
 }
 
 // Maps each link on a successful path to one of the probes that cleared it.
-fn clear_links(probes: [Probe], statuses: [Status]) -> Map<LinkId, ProbeId> {
+pub fn clear_links(probes: [Probe], statuses: [Status]) -> Map<LinkId, ProbeId> {
   require statuses.size == probes.size
   claim every link, probe in result { has_passed(statuses, probe) and crosses(probes, probe, link) }
   claim every probe in 0..probes.size {

@@ -34,6 +34,32 @@ pub spec fn is_worth_running(probe: Probe, probes: [Probe], statuses: [Status]) 
   }
 }
 
+// Whether an available probe crosses an uncleared link of a failed path. If none does, there's
+// nothing to ask for, and that takes far less work to find out than the clues do.
+pub fn has_options(probes: [Probe], statuses: [Status], prospects: [Prospect]) -> Bool {
+  require statuses.size == probes.size, prospects.size == probes.size
+  claim every id in 0..probes.size {
+    if prospects[id] is :available and is_worth_running(probes[id], probes, statuses) { result }
+  }
+
+  if not prospects.has(:available) { return false }
+
+  cleared_by = evidence.clear_links(probes, statuses)
+  var testable = Set<LinkId>()
+  for id, prospect in prospects {
+    if prospect is not :available { continue }
+    for link in probes[id].links {
+      if not cleared_by.has(link) { testable.add(link) }
+    }
+  }
+
+  for id, status in statuses {
+    if status is :failed and probes[id].links.any(link => testable.has(link)) { return true }
+  }
+
+  false
+}
+
 pub fn telling_probes(probes: [Probe], suspects: [LinkId], clues: [Clue]) -> List<ProbeId> {
   claim every id in result { id < probes.size and is_telling(probes[id], suspects, clues) }
   claim every id in 0..probes.size {
@@ -74,6 +100,7 @@ pub fn next_probes(probes: [Probe], found: Evidence, prospects: [Prospect]) -> L
   }
 
   telling = telling_probes(probes, faults.suspects_of(found.clues), found.clues)
+  if not telling.any(id => prospects[id] is :available) { return [] }
   one_per_fault(telling, probes, found, prospects)
 }
 

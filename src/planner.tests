@@ -134,3 +134,15 @@ test "however many checks a dead link fails, a path's worth of probes finds what
 
   expect suspects_after(probes, statuses) == [culprits]
 }
+
+test "there are options just when an available probe crosses an uncleared link of a failed path" (
+  seed: Int,
+) {
+  world = World(seed)
+  prospects =
+    world.statuses.map(status => if status is :unasked { Prospect.available } else { :reported })
+  failed = world.ids_that(:failed)
+  doubted = world.uncleared().filter(link => failed.any(id => is_cut(world.probes[id], [link])))
+  expect has_options(world.probes, world.statuses, prospects)
+    == world.ids_that(:unasked).any(id => is_cut(world.probes[id], doubted))
+}

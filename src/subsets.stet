@@ -2,18 +2,47 @@
 // link dies, there can be a set for each of thousands of failed checks.
 import ./topology { LinkId }
 
+// A set's position, with a summary that rules out most paths without a look at the set.
+data Entry { at: Size, summary: u64 }
+
 pub type Index {
   pub readonly sets: List<List<LinkId>>,
-  filed_under: Map<LinkId, List<Size>>,  // Each set's position is filed under one of its links.
+  filed_under: Map<LinkId, List<Entry>>,  // Each set is filed under one of its links.
 }
-  claim every _, positions in @filed_under {
-    every at in positions { at < @sets.size }
+  claim every _, entries in @filed_under {
+    every entry in entries {
+      entry.at < @sets.size and sums_up(entry.summary, @sets[entry.at])
+    }
   }
   claim every at in 0..@sets.size {
     any link in @sets[at] {
-      @filed_under.get(link) is some(positions) and positions.has(at)
+      @filed_under.get(link) is some(entries) and any entry in entries { entry.at == at }
     }
   }
+
+fn bit_of(link: LinkId) -> u64 { u64(1) << (link % 64) }
+
+fn is_within(bits: u64, mask: u64) -> Bool { (bits & ~mask) == 0 }
+
+// It has the bit of each of these links, and no other.
+spec fn sums_up(summary: u64, links: [LinkId]) -> Bool {
+  every mask: u64 {
+    is_within(summary, mask) == every link in links { is_within(bit_of(link), mask) }
+  }
+}
+
+fn summarize(links: [LinkId]) -> u64 {
+  claim sums_up(result, links)
+
+  var summary: u64 = 0
+  for at, link in links {
+    invariant sums_up(summary, links[..at])
+
+    summary |= bit_of(link)
+  }
+
+  summary
+}
 
 pub fn Index.new() -> Index {
   claim result.sets.size == 0
@@ -26,7 +55,7 @@ pub fn Index.add(edit self, set: [LinkId]) {
 
   // Any of its links would do, and the least used keeps the searches short.
   link = set.min_by(link => @filed_under.get(link)?.size else 0) else panic("a set has a link")
-  @filed_under.get_or_insert(link, []).push(@sets.size)
+  @filed_under.get_or_insert(link, []).push(Entry { at: @sets.size, summary: summarize(set) })
   @sets.push(set)
 }
 
@@ -42,9 +71,14 @@ pub fn Index.find_within(self, path: [LinkId]) -> Size? {
     }
   }
 
+  mask = summarize(path)
   for key in path {
-    positions = @filed_under.get(key) else continue
-    if positions.first_where(at => @sets[at].all(link => path.has(link))) is some(at) { return at }
+    entries = @filed_under.get(key) else continue
+    for entry in entries {
+      if is_within(entry.summary, mask) and @sets[entry.at].all(link => path.has(link)) {
+        return entry.at
+      }
+    }
   }
 
   none
@@ -62,4 +96,12 @@ test "finds a set just when trying each would" (masks: List<u8>, path_mask: u8) 
   path = links.filter(link => ((Int(path_mask) >> link) & 1) == 1)
   expect (index.find_within(path) is not none)
     == masks.any(mask => mask != 0 and (mask & path_mask) == mask)
+}
+
+test "links that share a bit of the summary aren't mistaken for each other" {
+  var index = Index()
+  index.add([0, 1])
+  index.add([0, 65])
+  expect index.find_within([0, 129]) is none
+  expect index.find_within([65, 0]) == 1
 }
