@@ -10,12 +10,12 @@ pub type Status = unasked | requested | passed | failed
 pub data Stamp { tick: Tick = 0, is_recheck: Bool = false }
 
 // Without rechecks there are no stamps. A probe then has just one run, and they'd only make the
-// gossip many times larger.
+// gossip many times larger. With rechecks, gossip that's on its way shares them until they change.
 pub type Ledger {
   pub readonly round: Int,
   pub readonly statuses: List<Status>,  // by probe
-  pub readonly stamps: List<Stamp>,     // by probe
-  pub readonly has_heard: List<Bool>,   // by agent: whether its gossip got here, even second hand
+  pub readonly stamps: Frozen<List<Stamp>>,  // by probe
+  pub readonly has_heard: List<Bool>,  // by agent: whether its gossip got here, even second hand
 }
   claim @stamps.size == 0 or @stamps.size == @statuses.size
 
@@ -38,7 +38,7 @@ pub fn Ledger.new(
     } else {
       :unasked
     }),
-    stamps: if has_rechecks { List.filled(topology.probes.size, Stamp {}) } else { [] },
+    stamps: Frozen.of(List.filled(if has_rechecks { topology.probes.size } else { 0 }, Stamp {})),
     has_heard: List.filled_by(topology.agents.size, agent => agent == keeper),
   }
 }
@@ -91,7 +91,9 @@ pub fn Ledger.record(edit self, probe: ProbeId, has_passed: Bool, stamp: Stamp) 
   }
 
   @statuses[probe] = if has_passed { :passed } else { :failed }
-  if not @stamps.is_empty() { @stamps[probe] = stamp }
+  if not @stamps.is_empty() {
+    @stamps.edit_value(stamps => { stamps[probe] = stamp })
+  }
 }
 
 // Adds what another agent knows, and returns whether any of it was news to plan by. That a probe
@@ -129,7 +131,7 @@ pub fn Ledger.merge(edit self, other: Ledger) -> Bool {
     if @statuses[probe] is :passed | :failed and @stamps[probe].tick >= stamp.tick { continue }
     if @statuses[probe] != theirs { is_news = true }
     @statuses[probe] = theirs
-    @stamps[probe] = stamp
+    @stamps.edit_value(stamps => { stamps[probe] = stamp })
   }
 
   for probe, theirs in other.statuses {
