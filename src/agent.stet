@@ -193,6 +193,7 @@ fn Agent.picks(self, topology: Topology) -> List<ProbeId> {
   prospects = @prospects(topology)
   if @recheck is not none
       and not planner.has_options(topology.probes, @ledger.statuses, prospects) {
+    proof planner.picks_need_options(topology.probes, @ledger.statuses, prospects)
     return []
   }
 

@@ -1,7 +1,7 @@
 // Finds the failures that a recheck has confirmed. A pass that's newer than a failure may have
 // cleared the very link that caused it, and would leave the blame on the rest of its path.
 import ./crossings { Crossings }
-import ./damage { Tick }
+import ./damage { Conditions, Tick }
 import ./evidence { crosses, has_failed, has_passed, is_on_passed_path }
 import ./ledger { Stamp, Status }
 import ./topology { LinkId, Probe }
@@ -31,6 +31,37 @@ spec fn has_passed_after(
 
 pub spec fn is_uncleared(probes: [Probe], statuses: [Status], id: Int, link: LinkId) -> Bool {
   crosses(probes, id, link) and not is_on_passed_path(probes, statuses, link)
+}
+
+// Each result is what the damage called for in the tick that's stamped on it.
+pub spec fn are_true_to_their_ticks(
+  probes: [Probe],
+  statuses: [Status],
+  stamps: [Stamp],
+  conditions: Conditions,
+) -> Bool {
+  statuses.size == probes.size and stamps.size == probes.size and every id in 0..probes.size {
+    if statuses[id] is :passed | :failed {
+      (statuses[id] is :failed) == conditions.would_fail(probes[id].links, id, stamps[id].tick)
+    }
+  }
+}
+
+// The link that failed the recheck had been down since tick 0, so only a later pass could clear it.
+pub proof fn keeps_its_cause(
+  probes: [Probe],
+  statuses: [Status],
+  stamps: [Stamp],
+  conditions: Conditions,
+) {
+  require conditions.only_improve(), are_true_to_their_ticks(probes, statuses, stamps, conditions)
+  claim every id in 0..probes.size {
+    if is_confirmed(probes, statuses, stamps, id) {
+      any link in probes[id].links {
+        is_uncleared(probes, statuses, id, link) and conditions.has(:down(link), 0)
+      }
+    }
+  }
 }
 
 // It's worked out once for a diagnosis, which can have thousands of faults.

@@ -59,6 +59,18 @@ pub spec fn Conditions.are_steady(self, down: [LinkId]) -> Bool {
     }
 }
 
+// Links only go down at tick 0, and no probe is blocked. They may come back at any time, agents may
+// stop, and gossip may be lost or late.
+pub spec fn Conditions.only_improve(self) -> Bool {
+  every outage in @outages {
+    match outage.trouble {
+      :down(_) => outage.from == 0
+      :stopped(_) => true
+      :blocked(_) => false
+    }
+  }
+}
+
 pub spec fn Conditions.would_fail(self, path: [LinkId], probe: ProbeId, now: Int) -> Bool {
   @has(:blocked(probe), now) or any link in path { @has(:down(link), now) }
 }

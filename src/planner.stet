@@ -44,6 +44,25 @@ pub fn has_options(probes: [Probe], statuses: [Status], prospects: [Prospect]) -
 
   if not prospects.has(:available) { return false }
 
+  testable = testable_links(probes, statuses, prospects)
+  for id, status in statuses {
+    if status is :failed and probes[id].links.any(link => testable.has(link)) { return true }
+  }
+
+  false
+}
+
+// The uncleared links that an available probe crosses.
+fn testable_links(probes: [Probe], statuses: [Status], prospects: [Prospect]) -> Set<LinkId> {
+  require statuses.size == probes.size, prospects.size == probes.size
+  claim every id in 0..probes.size {
+    if prospects[id] is :available {
+      every link in probes[id].links {
+        result.has(link) or is_on_passed_path(probes, statuses, link)
+      }
+    }
+  }
+
   cleared_by = evidence.clear_links(probes, statuses)
   var testable = Set<LinkId>()
   for id, prospect in prospects {
@@ -53,11 +72,7 @@ pub fn has_options(probes: [Probe], statuses: [Status], prospects: [Prospect]) -
     }
   }
 
-  for id, status in statuses {
-    if status is :failed and probes[id].links.any(link => testable.has(link)) { return true }
-  }
-
-  false
+  testable
 }
 
 pub fn telling_probes(probes: [Probe], suspects: [LinkId], clues: [Clue]) -> List<ProbeId> {
@@ -102,6 +117,26 @@ pub fn next_probes(probes: [Probe], found: Evidence, prospects: [Prospect]) -> L
   telling = telling_probes(probes, faults.suspects_of(found.clues), found.clues)
   if not telling.any(id => prospects[id] is :available) { return [] }
   one_per_fault(telling, probes, found, prospects)
+}
+
+// So an agent that has no options loses nothing by not asking the planner.
+pub proof fn picks_need_options(probes: [Probe], statuses: [Status], prospects: [Prospect]) {
+  require statuses.size == probes.size, prospects.size == probes.size
+  claim if evidence.gather(probes, statuses) returns found
+      and next_probes(probes, found, prospects) returns best
+      and has_options(probes, statuses, prospects) returns has_any {
+    has_any or best.size == 0
+  }
+
+  prove every clues: List<Clue> {
+    every probe in probes {
+      if evidence.say_it_all(clues, probes, statuses) {
+        may_pass(probe, clues) != holds_a_break(probes, statuses, probe.links)
+      }
+    }
+  } by {
+    evidence.clues_find_every_break(clues, probes, statuses, probe.links)
+  }
 }
 
 // Each fault has one probe under way at a time, since its result decides which is best next, but

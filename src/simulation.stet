@@ -1,6 +1,7 @@
 // Runs the agents on the simulated network, a tick at a time. The same seed gives the same run.
 import random
 import ./agent { Agent, Interval }
+import ./confirmations { are_true_to_their_ticks }
 import ./damage { Conditions, Damage, Tick }
 import ./diagnosis { are_faithful }
 import ./ledger { Ledger, Stamp }
@@ -140,6 +141,20 @@ pub fn Simulation.run_round(edit self, conditions: Conditions) -> Round {
       every agent in result.running { are_faithful(@topology.probes, agent.ledger.statuses, down) }
     }
   }
+
+  // With rechecks, every agent meets that of statements.no_false_alarm_as_links_return. Without
+  // them it has no stamps, so nothing that it says is unconfirmed.
+  claim every agent in result.running {
+    if @recheck is none {
+      agent.ledger.stamps.size == 0
+    } else {
+      are_true_to_their_ticks(
+        @topology.probes, agent.ledger.statuses, agent.ledger.stamps, conditions,
+      )
+    }
+  }
+
+  claim @recheck == old @recheck
 
   @round += 1
   var agents = List<Agent>(), record = Record {}

@@ -4,6 +4,7 @@ part statement_lemmas
 
 import ./confirmations { Confirmations }
 import ./covers
+import ./damage { Conditions }
 import ./diagnosis
 import ./doubts
 import ./evidence { Clue, Contradiction, is_true_clue, say_it_all }
@@ -94,7 +95,7 @@ pub fn list(
   recovered = passed_on_recheck(statuses, stamps)
   var said: List<Statement> = [:reports(tally), :recovered(recovered)]
   if tally.failed == 0 {
-    said.push(if recovered.is_empty() { :no_failure } else { :no_failure_remains })
+    said.push(all_clear(recovered, probes, statuses, stamps, prospects))
   }
 
   for at, fault in found.faults {
@@ -148,6 +149,24 @@ fn passed_on_recheck(statuses: [Status], stamps: [Stamp]) -> List<ProbeId> {
   }
 
   probes
+}
+
+fn all_clear(
+  recovered: [ProbeId],
+  probes: [Probe],
+  statuses: [Status],
+  stamps: [Stamp],
+  prospects: [Prospect],
+) -> Statement {
+  proved require every status in statuses { status is not :failed }
+  proved require every id: ProbeId {
+    recovered.has(id) == meaning.has_recovered(statuses, stamps, id)
+  }
+
+  claim meaning.is_true(result, probes, statuses, stamps, prospects)
+
+  prove if recovered.size > 0 { meaning.has_recovered(statuses, stamps, recovered[0]) }
+  if recovered.is_empty() { :no_failure } else { :no_failure_remains }
 }
 
 fn account_of(
@@ -286,4 +305,30 @@ spec fn is_false_alarm(statement: Statement, down: [LinkId]) -> Bool {
     }
     else => false
   }
+}
+
+// The same harm with rechecks: a link that comes back during the round doesn't get one that stayed
+// up called "Broken".
+pub proof fn no_false_alarm_as_links_return(
+  probes: [Probe],
+  statuses: [Status],
+  stamps: [Stamp],
+  prospects: [Prospect],
+  conditions: Conditions,
+) {
+  require conditions.only_improve(), prospects.size == probes.size
+  require confirmations.are_true_to_their_ticks(probes, statuses, stamps, conditions)
+  claim if list(probes, statuses, stamps, prospects) returns said {
+    every statement in said {
+      if statement is :fault(account) and not account.is_unconfirmed {
+        match account.verdict {
+          :broken(link) => conditions.has(:down(link), 0)
+          :at_least_one(links) => any link in links { conditions.has(:down(link), 0) }
+          :likely(_) => true
+        }
+      }
+    }
+  }
+
+  confirmations.keeps_its_cause(probes, statuses, stamps, conditions)
 }

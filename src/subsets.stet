@@ -2,21 +2,19 @@
 // link dies, there can be a set for each of thousands of failed checks.
 import ./topology { LinkId }
 
-// A set's position, with a summary that rules out most paths without a look at the set.
-data Entry { at: Size, summary: u64 }
-
 pub type Index {
   pub readonly sets: List<List<LinkId>>,
-  filed_under: Map<LinkId, List<Entry>>,  // Each set is filed under one of its links.
+  summaries: List<u64>,  // by set. They rule out most paths without a look at the set.
+  filed_under: Map<LinkId, List<Size>>,  // Each set's position is filed under one of its links.
 }
-  claim every _, entries in @filed_under {
-    every entry in entries {
-      entry.at < @sets.size and sums_up(entry.summary, @sets[entry.at])
-    }
+  claim @summaries.size == @sets.size
+    and every at in 0..@sets.size { sums_up(@summaries[at], @sets[at]) }
+  claim every _, positions in @filed_under {
+    every at in positions { at < @sets.size }
   }
   claim every at in 0..@sets.size {
     any link in @sets[at] {
-      @filed_under.get(link) is some(entries) and any entry in entries { entry.at == at }
+      @filed_under.get(link) is some(positions) and positions.has(at)
     }
   }
 
@@ -47,7 +45,7 @@ fn summarize(links: [LinkId]) -> u64 {
 pub fn Index.new() -> Index {
   claim result.sets.size == 0
 
-  Index { sets: [], filed_under: Map() }
+  Index { sets: [], summaries: [], filed_under: Map() }
 }
 
 pub fn Index.add(edit self, set: [LinkId]) {
@@ -55,7 +53,8 @@ pub fn Index.add(edit self, set: [LinkId]) {
 
   // Any of its links would do, and the least used keeps the searches short.
   link = set.min_by(link => @filed_under.get(link)?.size else 0) else panic("a set has a link")
-  @filed_under.get_or_insert(link, []).push(Entry { at: @sets.size, summary: summarize(set) })
+  @filed_under.get_or_insert(link, []).push(@sets.size)
+  @summaries.push(summarize(set))
   @sets.push(set)
 }
 
@@ -72,13 +71,18 @@ pub fn Index.find_within(self, path: [LinkId]) -> Size? {
   }
 
   mask = summarize(path)
+  prove is_within(mask, mask)
+  prove every at in 0..@sets.size {
+    is_within(@summaries[at], mask) or any link in @sets[at] { not path.has(link) }
+  }
+
   for key in path {
-    entries = @filed_under.get(key) else continue
-    for entry in entries {
-      if is_within(entry.summary, mask) and @sets[entry.at].all(link => path.has(link)) {
-        return entry.at
-      }
-    }
+    positions = @filed_under.get(key) else continue
+    found = positions.first_where(at => {
+      is_within(@summaries[at], mask) and @sets[at].all(link => path.has(link))
+    })
+
+    if found is some(at) { return at }
   }
 
   none
