@@ -165,7 +165,6 @@ fn all_clear(
 
   claim meaning.is_true(result, probes, statuses, stamps, prospects)
 
-  prove if recovered.size > 0 { meaning.has_recovered(statuses, stamps, recovered[0]) }
   if recovered.is_empty() { :no_failure } else { :no_failure_remains }
 }
 

@@ -33,11 +33,7 @@ fn summarize(links: [LinkId]) -> u64 {
   claim sums_up(result, links)
 
   var summary: u64 = 0
-  for at, link in links {
-    invariant sums_up(summary, links[..at])
-
-    summary |= bit_of(link)
-  }
+  for link in links { summary |= bit_of(link) }
 
   summary
 }
@@ -71,7 +67,6 @@ pub fn Index.find_within(self, path: [LinkId]) -> Size? {
   }
 
   mask = summarize(path)
-  prove is_within(mask, mask)
   prove every at in 0..@sets.size {
     is_within(@summaries[at], mask) or any link in @sets[at] { not path.has(link) }
   }
