@@ -13,10 +13,11 @@ can tell apart.
     tmp/main examples/fifty.txt --seed 7 --ticks 60 --full
 
 `--seed` (1 by default) decides the order of gossip and which of it is lost or late. `--ticks` (120)
-is the length of a round. `--full` prints long lists of names in full. With no file, the scenario is
-read from standard input. The exit code is 0 whatever the agents find, 1 for a mistake in the
-scenario, 2 for a bad option or a file that can't be read, and 3 if the output can't be written.
-It's 141 if the output's reader goes away, as `head` does.
+is the length of a round. `--recheck` has failed probes run again, as described below. `--full`
+prints long lists of names in full. With no file, the scenario is read from standard input. The exit
+code is 0 whatever the agents find, 1 for a mistake in the scenario, 2 for a bad option or a file
+that can't be read, and 3 if the output can't be written. It's 141 if the output's reader goes away,
+as `head` does.
 
 This is the second round of the first example:
 
@@ -36,6 +37,34 @@ This is the second round of the first example:
 reports, as long as the damage held still and no probe was blocked. "Likely broken" is the smallest
 explanation, when a different one is possible too. A "Partial diagnosis" lacks reports that were due,
 which might have cleared some of its suspects.
+
+## Rechecks
+
+A short outage can get a working link blamed, since the probes that follow it find the link that was
+down to be fine. With `--recheck N`, each agent runs its own failed probes again every N ticks until
+they pass, and each probe counts by its latest result. N can be from 1 to 4294967296.
+
+If the first example's round is `down router switch until 1`, it ends in "Broken: at least one of
+switch~firewall, firewall~web". With `--recheck 10` it gives this:
+
+    Round 1
+      What happened
+        Damage: router~switch down until tick 1
+        Routine checks: 1 passed, 2 failed
+        Tick 2: south ran south-switch on request, and it passed
+        Rechecks: 2 passed, 0 failed
+        Gossip: 240 sent, 0 lost
+      Diagnosis by north, south
+        Reports: 4 passed, 0 failed, 0 never arrived
+        Failed, then passed: north-web, south-web
+        No failure remains.
+
+A failure is confirmed if its latest result is a failed recheck, and the agent holds no later pass
+over any of its links. "Broken" then needs a confirmed failure whose uncleared links are just those
+that it names. Without one, the line begins "Unconfirmed" instead.
+
+Rechecks can't settle everything. A blocked probe, or a link that goes down later in the round, can
+still get a working link called broken.
 
 ## Scenarios
 
@@ -66,10 +95,13 @@ which links and probes it names, and as what. They're about the calls that retur
 **What reaches an agent,** whatever is lost, late, stopped or blocked:
 
 - Every result that it holds comes from a run of that probe in that round, and is what the damage in
-  that tick called for. So silence never becomes a failure, and rounds don't mix.
+  that tick called for. So silence never becomes a failure, and rounds don't mix. With `--recheck`,
+  it also holds that run's tick, and whether it was a recheck.
+- Gossip never replaces a result with an older one, and a newer one from the same round is always
+  taken.
 - In a tick when it's stopped, nothing that it knows changes.
 
-**What a diagnosis says,** for any paths and any reports:
+**What a diagnosis says,** for any paths and any reports, going by each probe's latest result:
 
 - A link on a path that was reported to work is never blamed, or even suspected. Every suspect is on
   a path that was reported to fail.
@@ -80,6 +112,13 @@ which links and probes it names, and as what. They're about the calls that retur
 - If links are only down for whole rounds and no probe is blocked, then however many reports are
   missing, a link that's called "Broken" is dead, so is one of each "at least one of", and no
   contradiction is named. "Likely broken" has no such promise.
+- With `--recheck`, if links only go down at tick 0 and no probe is blocked, a link that's called
+  "Broken" was down in that round, and so was one of each "at least one of". That's so whenever
+  links come back, whoever stops, and whatever gossip is lost or late.
+- With `--recheck`, "Unconfirmed" takes the place of "Broken" just when no confirmed failure has
+  exactly those uncleared links. Without it, nothing is unconfirmed.
+- "Failed, then passed" has just the probes whose pass came from a recheck. "No failure remains" is
+  only said if there's one of those, and no probe stands failed.
 - Links are only listed as impossible to tell apart if every probe that's available or awaited
   crosses all of them, crosses none, or is bound to fail anyway. Two suspects of a fault are always
   listed together if that's so of them and they're on just the same failed paths.
@@ -97,6 +136,8 @@ which links and probes it names, and as what. They're about the calls that retur
 - A probe is available just when it isn't yet asked for, its owner has been heard from, and its
   owner has no report overdue. It's only out of reach if its owner has a report overdue, or still
   hasn't been heard from when the wait for first word is over.
+- The probes that it takes to be due for a recheck are just its own failed ones whose last run was
+  at least N ticks ago.
 
 ## What's only tested
 
@@ -109,6 +150,7 @@ which links and probes it names, and as what. They're about the calls that retur
   most evenly, and that an agent loses nothing by planning only after news or a deadline.
 - That when probes can settle one dead link, a few are enough, even with fifty failed checks.
 - That an agent's waits last for 15 ticks of running, and that news does reach one that's in touch.
+- That each recheck is run in the tick when it's due, and is counted, against a model of the reruns.
 - How failures are split into faults, and that "Broken" is said where one failure settles a fault.
 - That every agent is named once in a round's report, over its own diagnosis or as stopped, and when
   a diagnosis is marked "Partial".
@@ -117,16 +159,19 @@ which links and probes it names, and as what. They're about the calls that retur
 - Reading scenarios, "What happened", writing the report out, and the exit codes.
 - That the program finishes without a panic.
 
-Indexes, and that a probe's result is only recorded while it's requested, are checked as the program
-runs. None of the rules above depends on the program checking its own answer.
+Indexes, and that a probe's result is only recorded while it's requested, or for a recheck while it
+stands failed, are checked as the program runs. None of the rules above depends on the program
+checking its own answer.
 
 A round of 100 agents and 10,000 failed checks usually takes a few seconds (test/large.sh and
-test/wide.sh). If they all check the same services and no probe can clear a link, it can take half a
-minute. Gossip that's on its way takes memory, about 1 MB for each tick of `delay` at that size.
+test/wide.sh), and so it does with `--recheck 10` (test/rechecks.sh). If outages end all through the
+round while thousands of different failures stand, the agents plan again in every tick, and the
+slowest such round that was tried took 40 to 55 seconds. Gossip that's on its way takes memory, at
+that size about 1 MB for each tick of `delay`, and up to 17 MB with `--recheck`.
 
 ## The code
 
 src/agent.stet has the rules that each node follows, and src/ledger.stet what it gossips.
-src/diagnosis.stet, src/planner.stet and src/forecast.stet do its reasoning. src/statements.stet
-decides what a diagnosis says, src/meaning.stet defines when that's true, and src/findings.stet has
-the wording. src/network.stet and src/simulation.stet are the world around it.
+src/diagnosis.stet, src/confirmations.stet, src/planner.stet and src/forecast.stet do its reasoning.
+src/statements.stet decides what a diagnosis says, src/meaning.stet defines when that's true, and
+src/findings.stet has the wording. src/network.stet and src/simulation.stet are the world around it.
