@@ -1,7 +1,11 @@
 # Notes
 
 ## Open questions
-None.
+- How should `--impact` list a site when some of its checks' reports never arrived? By the ticket's
+  words, a site that an agent has heard nothing of is "Out of service", as none of its checks
+  passed. That breaks rule 3, so for now only the reports that arrived count (rule 12). One failure
+  and one missing report then make a site "Out of service", under "Partial diagnosis", though the
+  missing check may have passed. Should such a site be left out, or get a line of its own?
 
 ## Rules that must always hold
 1. A link on a successful path is never blamed for that same round. That's about the reports that
@@ -20,6 +24,11 @@ None.
 9. Late gossip never replaces a newer result with an older one, and every result that an agent
    holds, with its tick, is that of a real run in that round.
 10. Rechecks cost nothing without `--recheck`: they change neither what's printed nor the speed.
+11. With `--impact`, no site is on both lines of a diagnosis, and a site with no checks is on
+    neither.
+12. A site is only on either line if one of its checks was reported to fail. It's "Partly out of
+    service" if another was reported to pass, and otherwise "Out of service".
+13. `--impact` changes nothing in how the agents probe or what they blame. It only adds its lines.
 
 ## Other rules
 - Every agent knows every probe's path from the start. Only requests and results travel by gossip.
@@ -34,6 +43,8 @@ None.
   whose uncleared links are just those that it names, and is otherwise "Unconfirmed".
 - "Failed, then passed" lists the probes whose pass came from a recheck, even if the agent never got
   the failure. "Rechecks" counts every rerun, and the rest of "What happened" is about first runs.
+- A check belongs to the last site on its line, so one that goes there and back is a check of its
+  own agent's site.
 - In each tick, an agent sends all that it knows to three peers, taking them in turn, even
   those that it has never heard from. So a few agents that are cut off from hundreds seldom talk.
 - Gossip between two agents takes one fixed shortest route, and is lost if a link of it is down as
