@@ -25,8 +25,8 @@ test "every kind of line is read" {
     links: [Link { from: 0, to: 1 }, Link { from: 2, to: 1 }],
     agents: [2, 0],
     probes: [
-      Probe { name: "far", owner: 1, links: [0, 1], is_routine: true },
-      Probe { name: "there-and-back", owner: 0, links: [1], is_routine: false },
+      Probe { name: "far", owner: 1, links: [0, 1], end: 2, is_routine: true },
+      Probe { name: "there-and-back", owner: 0, links: [1], end: 2, is_routine: false },
     ],
   }
 
@@ -37,6 +37,12 @@ test "every kind of line is read" {
     Outage { trouble: :blocked(1), from: 1, until: 2 },
   ]
   expect scenario.rounds == [Conditions {}, Conditions { outages, loss: 25, delay: 4 }]
+}
+
+test "a path ends at its last site, even if it doubles back over its links" {
+  probes = parse(network + "check back a b c b\ncheck home a b c b a\nround").topology.probes
+  expect probes.map(probe => probe.links) == List.filled(3, probes[0].links)
+  expect probes.map(probe => probe.end) == [2, 1, 0]
 }
 
 test "a file from Windows is read, and so are names in any script" {
