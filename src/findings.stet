@@ -11,13 +11,16 @@ pub fn describe(
   stamps: [Stamp],
   prospects: [Prospect],
   detail: Detail,
+  shows_impact: Bool = false,
 ) -> Text {
   // Every statement is printed, and nothing else is.
-  claim if statements.list(topology.probes, statuses, stamps, prospects) returns said {
+  claim if statements.list(
+    topology.probes, statuses, stamps, prospects, shows_impact,
+  ) returns said {
     result == said.map(statement => in_words(statement, topology, detail)).join("")
   }
 
-  said = statements.list(topology.probes, statuses, stamps, prospects)
+  said = statements.list(topology.probes, statuses, stamps, prospects, shows_impact)
   said.map(statement => in_words(statement, topology, detail)).join("")
 }
 
@@ -29,6 +32,10 @@ fn in_words(statement: Statement, topology: Topology, detail: Detail) -> Text {
       "Reports: {tally.passed} passed, {tally.failed} failed, {tally.missing} never arrived",
     )
     :recovered(probes) => page.sample(2, "Failed, then passed", topology.probe_names(probes))
+    :impact(sites) => {
+      page.sample(2, "Out of service", topology.site_names(sites.out))
+      page.sample(2, "Partly out of service", topology.site_names(sites.partly_out))
+    }
     :no_failure => page.line(2, "No failure was reported.")
     :no_failure_remains => page.line(2, "No failure remains.")
     :fault(account) => add_account(edit page, topology, account)

@@ -1,4 +1,4 @@
-// which-link [FILE] [--seed N] [--ticks N] [--recheck N] [--full]
+// which-link [FILE] [--seed N] [--ticks N] [--recheck N] [--impact] [--full]
 //
 // Reads a scenario, runs its agents on a simulated network, and prints each round's diagnoses.
 import cli
@@ -20,6 +20,7 @@ data Options {
   seed: Int = 1,             // decides the order of gossip, and which of it is lost or late
   ticks: RoundLength = 120,  // how long each round lasts
   recheck: agent.Interval?,  // rerun each failed probe every N ticks, until it passes
+  impact: Bool,              // say which sites are out of service, or partly so
   full: Bool,                // print long lists of names in full
 }
 
@@ -42,7 +43,8 @@ fn run(options: Options) {
   io.with_stdout(print => {
     for at, conditions in given.rounds {
       if at > 0 { print("\n") }
-      print(report.describe(given.topology, simulation.run_round(conditions), detail))
+      round = simulation.run_round(conditions)
+      print(report.describe(given.topology, round, detail, options.impact))
     }
   }) catch e {
     fail Failure.write_failed("the output is incomplete: {e.text()}")

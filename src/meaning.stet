@@ -5,10 +5,11 @@ import ./confirmations { is_confirmed, is_uncleared }
 import ./evidence {
   crosses, has_failed, has_passed, holds_a_break, is_on_passed_path, is_true_contradiction,
 }
+import ./impact { Impact }
 import ./ledger { Stamp, Status }
 import ./planner { Prospect }
 import ./statements { Account, Statement, Verdict }
-import ./topology { LinkId, Probe, ProbeId }
+import ./topology { LinkId, Probe, ProbeId, SiteId }
 
 pub spec fn is_true(
   statement: Statement,
@@ -22,6 +23,7 @@ pub spec fn is_true(
       and tally.failed == statuses.count(status => status is :failed)
       and tally.missing == statuses.count(status => status is :requested)
     :recovered(named) => every id: ProbeId { named.has(id) == has_recovered(statuses, stamps, id) }
+    :impact(sites) => lists_the_affected_sites(sites, probes, statuses)
     :no_failure => (every status in statuses { status is not :failed })
       and every id in 0..statuses.size { not has_recovered(statuses, stamps, id) }
     :no_failure_remains => (every status in statuses { status is not :failed })
@@ -42,6 +44,22 @@ pub spec fn is_true(
 
 pub spec fn has_recovered(statuses: [Status], stamps: [Stamp], id: Int) -> Bool {
   has_passed(statuses, id) and stamps.get(id) is some(stamp) and stamp.is_recheck
+}
+
+// One of the site's routine checks has this status.
+pub spec fn has_check(site: SiteId, status: Status, probes: [Probe], statuses: [Status]) -> Bool {
+  any id, probe in probes {
+    probe.is_routine and probe.end == site and statuses.get(id) == status
+  }
+}
+
+pub spec fn lists_the_affected_sites(sites: Impact, probes: [Probe], statuses: [Status]) -> Bool {
+  every site: SiteId {
+    has_failure = has_check(site, :failed, probes, statuses)
+    has_pass = has_check(site, :passed, probes, statuses)
+    sites.out.has(site) == (has_failure and not has_pass)
+      and sites.partly_out.has(site) == (has_failure and has_pass)
+  }
 }
 
 pub spec fn names(verdict: Verdict, link: LinkId) -> Bool {

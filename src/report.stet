@@ -6,10 +6,15 @@ import ./page { Detail, Page }
 import ./simulation { Record, Round }
 import ./topology { Topology }
 
-pub fn describe(topology: Topology, round: Round, detail: Detail) -> Text {
+pub fn describe(
+  topology: Topology,
+  round: Round,
+  detail: Detail,
+  shows_impact: Bool = false,
+) -> Text {
   // The whole diagnosis of every agent that's running is printed.
   claim every agent in round.running {
-    if findings_of(agent, topology, detail) returns text { result.contains(text) }
+    if findings_of(agent, topology, detail, shows_impact) returns text { result.contains(text) }
   }
 
   var page = Page(detail)
@@ -20,7 +25,7 @@ pub fn describe(topology: Topology, round: Round, detail: Detail) -> Text {
 
   // Agents that have the same to say share one diagnosis. It's partial if they're missing reports,
   // which might have cleared some of their suspects.
-  by_findings = round.running.group_by(agent => findings_of(agent, topology, detail))
+  by_findings = round.running.group_by(agent => findings_of(agent, topology, detail, shows_impact))
   for text, agents in by_findings {
     title = if agents[0].ledger.statuses.has(:requested) {
       "Partial diagnosis"
@@ -36,17 +41,19 @@ pub fn describe(topology: Topology, round: Round, detail: Detail) -> Text {
   page.text
 }
 
-fn findings_of(agent: Agent, topology: Topology, detail: Detail) -> Text {
+fn findings_of(agent: Agent, topology: Topology, detail: Detail, shows_impact: Bool) -> Text {
   // It's drawn from the agent's own reports, and from what it could still hope for at the end.
   claim if agent.prospects(topology) returns hopes
       and findings.describe(
-        topology, agent.ledger.statuses, agent.ledger.stamps, hopes, detail,
+        topology, agent.ledger.statuses, agent.ledger.stamps, hopes, detail, shows_impact,
       ) returns text {
     result == text
   }
 
   prospects = agent.prospects(topology)
-  findings.describe(topology, agent.ledger.statuses, agent.ledger.stamps, prospects, detail)
+  findings.describe(
+    topology, agent.ledger.statuses, agent.ledger.stamps, prospects, detail, shows_impact,
+  )
 }
 
 fn damage_words(topology: Topology, conditions: Conditions) -> List<Text> {

@@ -9,6 +9,7 @@ import ./diagnosis
 import ./doubts
 import ./evidence { Clue, Contradiction, is_true_clue, say_it_all }
 import ./faults { Fault, is_explained }
+import ./impact { Impact }
 import ./ledger { Stamp, Status }
 import ./meaning
 import ./planner { Prospect }
@@ -48,6 +49,7 @@ pub data Account {
 pub type Statement =
   | reports(Tally)
   | recovered(List<ProbeId>)  // They passed on a recheck.
+  | impact(Impact)
   | no_failure
   | no_failure_remains
   | fault(Account)
@@ -61,6 +63,7 @@ pub fn list(
   statuses: [Status],
   stamps: [Stamp],
   prospects: [Prospect],
+  shows_impact: Bool,
 ) -> List<Statement> {
   require statuses.size == probes.size, prospects.size == probes.size
   require stamps.size == 0 or stamps.size == probes.size
@@ -94,6 +97,7 @@ pub fn list(
 
   recovered = passed_on_recheck(statuses, stamps)
   var said: List<Statement> = [:reports(tally), :recovered(recovered)]
+  if shows_impact { said.push(:impact(impact.assess(probes, statuses))) }
   if tally.failed == 0 {
     said.push(all_clear(recovered, probes, statuses, stamps, prospects))
   }
@@ -285,11 +289,12 @@ pub proof fn no_false_alarm(
   statuses: [Status],
   stamps: [Stamp],
   prospects: [Prospect],
+  shows_impact: Bool,
   down: [LinkId],
 ) {
   require diagnosis.are_faithful(probes, statuses, down), prospects.size == probes.size
   require stamps.size == 0 or stamps.size == probes.size
-  claim if list(probes, statuses, stamps, prospects) returns said {
+  claim if list(probes, statuses, stamps, prospects, shows_impact) returns said {
     every statement in said { not is_false_alarm(statement, down) }
   }
 }
@@ -313,11 +318,12 @@ pub proof fn no_false_alarm_as_links_return(
   statuses: [Status],
   stamps: [Stamp],
   prospects: [Prospect],
+  shows_impact: Bool,
   conditions: Conditions,
 ) {
   require conditions.only_improve(), prospects.size == probes.size
   require confirmations.are_true_to_their_ticks(probes, statuses, stamps, conditions)
-  claim if list(probes, statuses, stamps, prospects) returns said {
+  claim if list(probes, statuses, stamps, prospects, shows_impact) returns said {
     every statement in said {
       if statement is :fault(account) and not account.is_unconfirmed {
         match account.verdict {

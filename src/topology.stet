@@ -28,6 +28,8 @@ pub data Topology {
 // An agent is named for the site that it's at.
 pub fn Topology.agent_name(self, agent: AgentId) -> Str { @sites[@agents[agent]] }
 
+pub fn Topology.site_names(self, sites: [SiteId]) -> List<Text> { sites.map(site => @sites[site]) }
+
 pub fn Topology.link_name(self, link: LinkId) -> Text {
   "{@sites[@links[link].from]}~{@sites[@links[link].to]}"
 }
