@@ -697,6 +697,63 @@ test "a long list of sites is cut short, unless --full is given" with scenarios 
   })
 }
 
+test "a report that never arrived puts no site out of service, even partly" with scenarios {
+  // North's checks never run. South's check of the web server passes, and none other ends at south.
+  input = office_network + "round\nstop north"
+  with_tool(() => {
+    output = run_command("--impact", input: input).stdout
+    expect output.contains("Never arrived, so not counted: north-web, north-south\n")
+    expect output == run_command("", input: input).stdout
+  })
+}
+
+test "agents whose sites differ don't share a diagnosis, though its other lines are the same"
+    with scenarios {
+  // Both a and b hear of hub's failure, but the round ends before they hear of each other's pass.
+  var input = """
+    link a b
+    link a hub
+    link b hub
+    link c hub
+    link hub web
+    link a web
+    link b mail
+    agent a
+    agent b
+    agent c
+    agent hub
+
+    """
+  for n in 0..5 { input.add("check c{n} c hub\n") }
+  input.add("check hub-web hub web\ncheck a-web a web\ncheck b-mail b mail\n")
+  input.add("round\ndown a b\ndown hub web\nstop c")
+  reports = "    Reports: 1 passed, 1 failed, 6 never arrived\n"
+  with_tool(() => {
+    expect run_command("--ticks 2", input: input).stdout.contains("diagnosis by a, b\n{reports}")
+    output = run_command("--ticks 2 --impact", input: input).stdout
+    expect output.contains("diagnosis by a\n{reports}    Partly out of service: web\n")
+    expect output.contains("diagnosis by b\n{reports}    Out of service: web\n")
+  })
+}
+
+test "each list of sites is wrapped, and is cut short on its own" with scenarios {
+  names = List.filled_by(6, n => "a-site-with-a-long-name-{n}")
+  var input = "link a hub\nagent a\n", blocks = ""
+  for name in names {
+    input.add("link hub {name}\ncheck {name}-tcp a hub {name}\ncheck {name}-udp a hub {name}\n")
+    blocks.add("block {name}-udp\n")
+  }
+
+  input.add("link hub web\ncheck web a hub web\nround\ndown hub web\n{blocks}")
+  start = "    Out of service: web\n    Partly out of service: {names[0]}, {names[1]},\n        "
+  with_tool(() => {
+    expect run_command("--impact", input: input).stdout
+      .contains("{start}{names[2]}, {names[3]} and 2 more\n    Broken: ")
+    expect run_command("--impact --full", input: input).stdout
+      .contains("{start}{names[2..5].join(", ")},\n        {names[5]}\n    Broken: ")
+  })
+}
+
 test "--impact is in the help, and takes no value" with scenarios {
   with_tool(() => {
     expect run_command("--help").stdout.contains("--impact     say which sites are out of service")

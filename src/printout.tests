@@ -1,6 +1,6 @@
 // Helpers for tests: reads a full diagnosis back from its words, so that a test can check what a
 // user sees. A line or a name that it doesn't know is a panic.
-import ./topology { LinkId, ProbeId, Topology }
+import ./topology { LinkId, ProbeId, SiteId, Topology }
 
 pub data PrintedFault {
   is_certain: Bool,                        // "Broken", and not just "Likely broken"
@@ -17,6 +17,8 @@ pub data PrintedFault {
 pub data Printout {
   reports: Text = "",
   recovered: List<ProbeId> = [],
+  out: List<SiteId> = [],
+  partly_out: List<SiteId> = [],
   has_no_failure: Bool = false,
   has_none_left: Bool = false,
   faults: List<PrintedFault> = [],
@@ -56,6 +58,8 @@ fn Printout.read_line(edit self, label: Str, rest: Str, topology: Topology) {
     "Reports" => @reports = rest
     "No failure was reported." => @has_no_failure = true
     "Failed, then passed" => @recovered += probes_in(rest, topology)
+    "Out of service" => @out += sites_in(rest, topology)
+    "Partly out of service" => @partly_out += sites_in(rest, topology)
     "No failure remains." => @has_none_left = true
     "Broken" | "Unconfirmed" => {
       links = links_in(rest.trim_prefix("at least one of "), ", ", topology)
@@ -109,6 +113,12 @@ pub fn PrintedFault.suspects(self) -> List<LinkId> {
 fn explanation_in(words: Str, topology: Topology) -> List<List<LinkId>> {
   words.split_text(" and ")
     .map(part => links_in(part.trim_chars("(").trim_chars(")"), " or ", topology))
+}
+
+fn sites_in(names: Str, topology: Topology) -> List<SiteId> {
+  names.split_text(", ").map(name => {
+    topology.sites.find_where(site => site == name) else panic("no site is named {name}")
+  })
 }
 
 fn links_in(names: Str, separator: Str, topology: Topology) -> List<LinkId> {

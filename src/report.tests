@@ -7,9 +7,13 @@ import ./topology { AgentId, Link, LinkId, Probe, ProbeId }
 data Section { is_partial: Bool, agents: List<AgentId>, printed: Printout }
 
 // The diagnoses in a round's full report, and the agents that are said to be stopped.
-fn read_report(topology: Topology, round: Round) -> (List<Section>, List<AgentId>) {
+fn read_report(
+  topology: Topology,
+  round: Round,
+  shows_impact: Bool = false,
+) -> (List<Section>, List<AgentId>) {
   var headed = List<(Text, Text)>()
-  for line in unwrapped(describe(topology, round, :full))[1..] {
+  for line in unwrapped(describe(topology, round, :full, shows_impact))[1..] {
     if line.starts_with("    ") {
       headed[headed.size - 1].1.add("{line}\n")
     } else {
@@ -76,6 +80,38 @@ test "whatever goes wrong, each agent is named once, over what its own reports s
         expect fault.unfinished.all(id => prospects[id] is :available | :awaited)
       }
     }
+  }
+}
+
+fn printed_by(agent: AgentId, sections: [Section]) -> Printout {
+  sections.first_where(section => section.agents.has(agent))?.printed else panic("unnamed")
+}
+
+test "--impact adds the sites that an agent's own reports call for, and changes nothing else" (
+  seed: Int,
+) {
+  var rng = random.new(seed)
+  var topology = random_topology(each(Shape.all), edit rng)
+  for edit probe in topology.probes { probe.is_routine = rng.chance(0.7) }
+  var simulation = Simulation(topology, rng.between(1, 30), seed, each(none, 4))
+  round = simulation.run_round(random_chaos(topology, edit rng))
+  plain = read_report(topology, round).0
+  with_impact = read_report(topology, round, shows_impact: true).0
+  probes: List<ProbeId> = List.filled_by(topology.probes.size, id => id)
+  for agent in round.running {
+    var expected = printed_by(agent.id, plain)
+    expect expected.out.is_empty() and expected.partly_out.is_empty()
+    for site in 0..topology.sites.size {
+      results = probes
+        .filter(id => topology.probes[id].is_routine and topology.probes[id].end == site)
+        .map(id => agent.ledger.statuses[id])
+        .filter(status => status is :passed | :failed)
+      passes = results.count(status => status is :passed)
+      if passes == 0 and results.size > 0 { expected.out.push(site) }
+      if 0 < passes < results.size { expected.partly_out.push(site) }
+    }
+
+    expect printed_by(agent.id, with_impact) == expected
   }
 }
 
