@@ -31,3 +31,9 @@ expect_found one-fault
 network check > many-faults
 awk 'BEGIN { for (s = 0; s < 10000; s++) print "down edge service" s }' >> many-faults
 expect_found many-faults
+
+# Every service is out, and --impact adds nothing but the list of them.
+mv out plain
+timeout 45 "$PROGRAM" --impact many-faults > out || { echo "--impact failed, or was slow"; exit 1; }
+sed '/^    Reports: /a\
+    Out of service: service0, service1, service2, service3 and 9996 more' plain | diff - out
