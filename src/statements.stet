@@ -13,7 +13,7 @@ import ./impact { Impact }
 import ./ledger { Stamp, Status }
 import ./meaning
 import ./planner { Prospect }
-import ./topology { LinkId, Probe, ProbeId }
+import ./topology { LinkId, Probe, ProbeId, SiteId }
 
 // The rest are counted, and their links are listed as other suspects.
 const explanations_shown = 5
@@ -82,6 +82,9 @@ pub fn list(
   claim any statement in result { statement is :reports(_) }
   claim any statement in result { statement is :recovered(_) }
   claim any statement in result { statement is :never_arrived(_) }
+
+  // The affected sites are named just when they're asked for.
+  claim shows_impact == any statement in result { statement is :impact(_) }
 
   found = diagnosis.diagnose(probes, statuses)
   missing = probes_with(:requested, statuses)
@@ -336,4 +339,30 @@ pub proof fn no_false_alarm_as_links_return(
   }
 
   confirmations.keeps_its_cause(probes, statuses, stamps, conditions)
+}
+
+// The harm to rule out with --impact: a client is never told two things of one site, or that a site
+// is down when nobody checks it, or when its reports are merely missing.
+pub proof fn no_false_outage(
+  probes: [Probe],
+  statuses: [Status],
+  stamps: [Stamp],
+  prospects: [Prospect],
+) {
+  require statuses.size == probes.size, prospects.size == probes.size
+  require stamps.size == 0 or stamps.size == probes.size
+  claim if list(probes, statuses, stamps, prospects, shows_impact: true) returns said {
+    every statement in said {
+      if statement is :impact(sites) {
+        every site: SiteId {
+          not (sites.out.has(site) and sites.partly_out.has(site))
+            and if sites.out.has(site) or sites.partly_out.has(site) {
+              any id, probe in probes {
+                probe.is_routine and probe.end == site and statuses[id] is :failed
+              }
+            }
+        }
+      }
+    }
+  }
 }
