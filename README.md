@@ -13,11 +13,11 @@ can tell apart.
     tmp/main examples/fifty.txt --seed 7 --ticks 60 --full
 
 `--seed` (1 by default) decides the order of gossip and which of it is lost or late. `--ticks` (120)
-is the length of a round. `--recheck` has failed probes run again, as described below. `--full`
-prints long lists of names in full. With no file, the scenario is read from standard input. The exit
-code is 0 whatever the agents find, 1 for a mistake in the scenario, 2 for a bad option or a file
-that can't be read, and 3 if the output can't be written. It's 141 if the output's reader goes away,
-as `head` does.
+is the length of a round. `--recheck` has failed probes run again, and `--impact` says which sites
+are out of service, both as described below. `--full` prints long lists of names in full. With no
+file, the scenario is read from standard input. The exit code is 0 whatever the agents find, 1 for a
+mistake in the scenario, 2 for a bad option or a file that can't be read, and 3 if the output can't
+be written. It's 141 if the output's reader goes away, as `head` does.
 
 This is the second round of the first example:
 
@@ -66,6 +66,25 @@ that it names. Without one, the line begins "Unconfirmed" instead.
 Rechecks can't settle everything. A blocked probe, or a link that goes down later in the round, can
 still get a working link called broken.
 
+## Sites that are out of service
+
+With `--impact`, each diagnosis names the sites that have a failed check. A site is "Out of service"
+if none of its checks passed, and "Partly out of service" if some did. In the first example's fourth
+round, south can still get through:
+
+      Diagnosis by north, south
+        Reports: 2 passed, 1 failed, 0 never arrived
+        Partly out of service: web
+
+A site's checks are the routine checks whose path ends there, whichever agent runs them. Spare
+probes don't count, and it makes no difference why a check failed. With `--recheck`, a check counts
+by its latest result, confirmed or not. Sites are in the order in which the scenario first names
+them, a long list is cut short without `--full`, and a line with no sites is left out.
+
+A report that never arrived isn't counted either way. So in a "Partial diagnosis", a site that's
+"Out of service" may have passed a check that the agent never heard of, and one that isn't listed
+may be down.
+
 ## Scenarios
 
 A scenario has one statement on each line, and `#` begins a comment. The network comes first, and
@@ -90,7 +109,7 @@ both. Ticks count from 0, and an outage is over at its `until` tick.
 ## What's proved
 
 The proofs begin with a scenario that has been read, and end at the statements of each diagnosis:
-which links and probes it names, and as what. They're about the calls that return.
+which links, probes and sites it names, and as what. They're about the calls that return.
 
 **What reaches an agent,** whatever is lost, late, stopped or blocked:
 
@@ -119,6 +138,10 @@ which links and probes it names, and as what. They're about the calls that retur
   exactly those uncleared links. Without it, nothing is unconfirmed.
 - "Failed, then passed" has just the probes whose pass came from a recheck. "No failure remains" is
   only said if there's one of those, and no probe stands failed.
+- With `--impact`, "Out of service" has just the sites with a check that was reported to fail and
+  none that was reported to pass, and "Partly out of service" just those with both. So no site is on
+  both lines, and one with no checks, or only missing reports, is on neither. Without `--impact`,
+  neither is said.
 - Links are only listed as impossible to tell apart if every probe that's available or awaited
   crosses all of them, crosses none, or is bound to fail anyway. Two suspects of a fault are always
   listed together if that's so of them and they're on just the same failed paths.
@@ -151,12 +174,15 @@ which links and probes it names, and as what. They're about the calls that retur
 - That when probes can settle one dead link, a few are enough, even with fifty failed checks.
 - That an agent's waits last for 15 ticks of running, and that news does reach one that's in touch.
 - That each recheck is run in the tick when it's due, and is counted, against a model of the reruns.
+- The order of the sites under `--impact`, where its lines go, and that it changes no other line.
+  The agents are never told of the option.
 - How failures are split into faults, and that "Broken" is said where one failure settles a fault.
 - That every agent is named once in a round's report, over its own diagnosis or as stopped, and when
   a diagnosis is marked "Partial".
 - The gossip's routes, loss and delay, and that a stopped agent sends nothing. On random trees,
   rings and meshes under steady damage, agents that are in touch agree and finish probing.
-- Reading scenarios, "What happened", writing the report out, and the exit codes.
+- Reading scenarios, including where each path ends, "What happened", writing the report out, and
+  the exit codes.
 - That the program finishes without a panic.
 
 Indexes, and that a probe's result is only recorded while it's requested, or for a recheck while it
@@ -172,6 +198,7 @@ that size about 1 MB for each tick of `delay`, and up to 17 MB with `--recheck`.
 ## The code
 
 src/agent.stet has the rules that each node follows, and src/ledger.stet what it gossips.
-src/diagnosis.stet, src/confirmations.stet, src/planner.stet and src/forecast.stet do its reasoning.
-src/statements.stet decides what a diagnosis says, src/meaning.stet defines when that's true, and
-src/findings.stet has the wording. src/network.stet and src/simulation.stet are the world around it.
+src/diagnosis.stet, src/confirmations.stet, src/planner.stet and src/forecast.stet do its reasoning,
+and src/impact.stet finds the sites that are out of service. src/statements.stet decides what a
+diagnosis says, src/meaning.stet defines when that's true, and src/findings.stet has the wording.
+src/network.stet and src/simulation.stet are the world around it.
