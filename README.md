@@ -109,7 +109,7 @@ both. Ticks count from 0, and an outage is over at its `until` tick.
 ## What's proved
 
 The proofs begin with a scenario that has been read, and end at the statements of each diagnosis:
-which links, probes and sites it names, and as what. They're about the calls that return.
+which links, probes and sites it names, and as what. That the program finishes is only tested.
 
 **What reaches an agent,** whatever is lost, late, stopped or blocked:
 
@@ -120,14 +120,18 @@ which links, probes and sites it names, and as what. They're about the calls tha
   taken.
 - In a tick when it's stopped, nothing that it knows changes.
 
-**What a diagnosis says,** for any paths and any reports, going by each probe's latest result:
+**What a diagnosis says.** Each rule is about the reports that reached that agent, going by each
+probe's latest result. So an agent that's cut off can blame a link that another has cleared, or call
+a site out of service that another can reach. A link is "uncleared" if it's on no path that was
+reported to work. A probe is "bound to fail" if it crosses all the uncleared links of a failed path,
+though it could still pass if one of them has come back.
 
 - A link on a path that was reported to work is never blamed, or even suspected. Every suspect is on
   a path that was reported to fail.
 - Every reported failure is either listed under a fault and explained by each explanation shown for
   it, or named with successful probes that between them cross all of its links.
-- Only a report of a failure is counted or listed as one. The reports that were due and are missing
-  are those listed as never having arrived.
+- Only a report of a failure is counted or listed as one. "Never arrived" has just the probes that
+  the agent knows to be due and has no result of.
 - If links are only down for whole rounds and no probe is blocked, then however many reports are
   missing, a link that's called "Broken" is dead, so is one of each "at least one of", and no
   contradiction is named. "Likely broken" has no such promise.
@@ -142,25 +146,25 @@ which links, probes and sites it names, and as what. They're about the calls tha
   none that was reported to pass, and "Partly out of service" just those with both. So no site is on
   both lines, and one with no checks, or only missing reports, is on neither. Without `--impact`,
   neither is said.
-- Links are only listed as impossible to tell apart if every probe that's available or awaited
-  crosses all of them, crosses none, or is bound to fail anyway. Two suspects of a fault are always
-  listed together if that's so of them and they're on just the same failed paths.
+- Links are only listed as impossible to tell apart if every probe that the agent can still ask for,
+  or is waiting for, crosses all of them, crosses none, or is bound to fail anyway. A probe that's
+  out of reach may still separate them. Two suspects of a fault are always listed together if
+  they're on just the same failed paths and only a probe that's out of reach or bound to fail could
+  separate them.
 - The probes that "could narrow it down" are just those that cross one of the fault's suspects and
   aren't bound to fail. "No available probe can narrow this down" is only said if all of them are
   out of reach.
-- Every statement is handed to the code that words it, and the text of each running agent's
-  diagnosis is in the round's report.
+- The round's report has each running agent's whole diagnosis. Its wording is only tested.
 
 **What an agent asks for:**
 
 - Only a probe that's available, isn't bound to fail, and crosses an uncleared link of a failed
-  path. When it plans, it asks for just the probes that the planner picks, and no other code asks
-  for any.
+  path. That it asks for the most telling one, or for any at all, is only tested.
 - A probe is available just when it isn't yet asked for, its owner has been heard from, and its
   owner has no report overdue. It's only out of reach if its owner has a report overdue, or still
   hasn't been heard from when the wait for first word is over.
-- The probes that it takes to be due for a recheck are just its own failed ones whose last run was
-  at least N ticks ago.
+- A probe is due for a recheck just when it's the agent's own, stands failed, and last ran at least
+  N ticks ago. That it's then run is only tested.
 
 ## What's only tested
 
@@ -172,7 +176,9 @@ which links, probes and sites it names, and as what. They're about the calls tha
 - That the planner picks a probe when one would help, that its first pick splits the explanations
   most evenly, and that an agent loses nothing by planning only after news or a deadline.
 - That when probes can settle one dead link, a few are enough, even with fifty failed checks.
-- That an agent's waits last for 15 ticks of running, and that news does reach one that's in touch.
+- That a round begins with just the routine checks due, and that a probe which is due gets run.
+- That an agent's waits last for 15 ticks of running, and that results, requests and word of who has
+  been heard from do reach one that's in touch.
 - That each recheck is run in the tick when it's due, and is counted, against a model of the reruns.
 - The order of the sites under `--impact`, where its lines go, and that it changes no other line.
   The agents are never told of the option.
@@ -181,8 +187,8 @@ which links, probes and sites it names, and as what. They're about the calls tha
   a diagnosis is marked "Partial".
 - The gossip's routes, loss and delay, and that a stopped agent sends nothing. On random trees,
   rings and meshes under steady damage, agents that are in touch agree and finish probing.
-- Reading scenarios, including where each path ends, "What happened", writing the report out, and
-  the exit codes.
+- Reading the options and the scenario, including where each path ends, "What happened", writing the
+  report out, and the exit codes.
 - That the program finishes without a panic.
 
 Indexes, and that a probe's result is only recorded while it's requested, or for a recheck while it
