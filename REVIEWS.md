@@ -92,3 +92,71 @@ README.md or NOTES.md allows each of these, and each was seen. They could still 
 8. **The search can be cut short on a plain outage.** With 20 parallel uplinks dead under 10,000
    checks, the diagnosis says that there may be a smaller explanation. With eight dead under 1,000
    checks, it doesn't.
+
+## 2027-01-07, second review, at b97a20f
+
+One new bug, which is small: it wastes a probe, and gives no false diagnosis. The code hasn't changed
+since the review above, so its two bugs stand.
+
+### What was tried
+- What each agent holds when reports are missing. A separate model replayed the gossip of 20,000
+  random trees, with two to four agents, outages that come and go, stops, blocks, short rounds and
+  `--recheck`. It agreed on the gossip counts, and on each agent's reports, `--impact` sites and
+  smallest explanations, including those of 17,462 partial diagnoses.
+- Every pick of the planner, in 20,000 scenarios with one agent, against exact odds. It asked for a
+  probe just when one could help, and always for one that was nearest to even. It broke a tie badly
+  81 times: 78 at the odds of bug 2 above, and three as in the bug below.
+- Grids, fat trees, rings and hub-heavy meshes, with up to 10,000 checks, 25 dead links or three dead
+  routers, loss and delay. The slowest took 12 s, and 10,000 checks on 14-hop paths with heavy delay
+  took 13 s. One agent with 100,000 checks, 5,000 rounds, and `--recheck 1` with `delay 100` each
+  took 3 s or less, and the last stayed within README.md's figure for memory.
+- The output piped back in, a scenario given twice, a symbolic link, a pipe for a file, closed input
+  and output, CR line endings, invisible characters in names, repeated outages, and no checks at all.
+
+### Bug 3: a probe that would settle the fault loses a tie if its path goes on past the suspects
+    link a b
+    link b c
+    link c d
+    link d e
+    link d f
+    link f g
+    link b x
+    agent a
+    check a-e a b c d e
+    spare a-g a b c d f g
+    spare a-x a b x
+    round
+    down d e
+
+**Right:** a-g is run in tick 1, and settles it. With four suspects, a-g has one chance in four of
+passing and a-x has three, so NOTES.md picks "the one that comes nearest to proving a smallest
+explanation right". A pass of a-g proves d~e, and neither result of a-x proves any link broken.
+
+**Seen:** a-x is run in tick 1, and a-g in tick 2. With `--ticks 2`, that gives "at least one of b~c,
+c~d, d~e" where "Broken: d~e" was to be had. If a-g's path ends at d, it's picked first, at the same
+odds. Bug 2 doesn't show at these odds, so try both inputs after mending either.
+
+### For the owner to decide
+The documents allow each of these, and each was seen. They're numbered on from the list above.
+
+9. **A second dead link can hide behind the first, though a spare would find it.** Take links a~b,
+   b~c, c~web, a~d and d~c, checks `a b` and `a b c web`, and a spare `a d c web`. With a~b and c~web
+   down, the spare is never run. The verdict is "Broken: a~b", and c~web is "not needed to explain a
+   failure", so mending what's named leaves web down. Should idle agents probe such links?
+10. **So can the only link that's still dead, behind one that came back.** Take links a~hub, b~hub,
+    hub~core and core~web. Agent a checks `a hub` and `a hub core`. Agent b checks `b hub` and `b hub
+    core web`, and has a spare `b hub core`. With `--recheck 10`, `down hub core until 5`, `down core
+    web` and `stop a from 3`, b says "Unconfirmed: hub~core", and core~web is "not needed". Its spare
+    would pass and settle it, but a's old failure makes that "bound to fail" for the whole round.
+11. **A `#` inside a word cuts a path short, with no warning.** With links a~sw, sw~rack and rack~web,
+    `check c a sw rack#2 web` is read as a check that ends at rack. `down rack web` then gives "No
+    failure was reported". Names like `rack#2` are common. Should a `#` that touches a word be
+    refused?
+12. **One dead switch can outlast the round.** Each office has a link to `main`, which carries the
+    gossip, and one to `backup`. It checks every other office through `backup`, and has a spare to
+    `backup` itself. With all of `backup`'s links down, the spares are run one at a time. That
+    settles 40 offices, but 45 end in "the round ended first". With 100, only 34 spares are run,
+    where running them all at once would name every dead link.
+13. **Thousands of agents take gigabytes, and no limit is stated.** With one check each and nothing
+    wrong, 2,000 agents took 0.5 GB and 4 s, and 5,000 took 3.9 GB and 25 s. With one dead link and no
+    spares, 5,000 took 69 s. Other runs shared the machine.
