@@ -760,3 +760,151 @@ test "--impact is in the help, and takes no value" with scenarios {
     expect run_command("office --impact=web").exit_code == 2
   })
 }
+
+test "an agent that's cut off only says that a site may be out of service" with scenarios {
+  input = office_network + "round\ndown north router"
+  expected = """
+    Round 1
+      What happened
+        Damage: north~router down
+        Routine checks: 1 passed, 2 failed
+        Gossip: 240 sent, 240 lost
+      Partial diagnosis by north
+        Reports: 0 passed, 2 failed, 1 never arrived
+        Out of service: south
+        May be out of service: web
+        Likely broken: north~router
+          Other suspects: south~router, router~switch, switch~firewall, firewall~web
+          Explains 2 failures: north-web, north-south
+          No available probe can tell apart: router~switch, switch~firewall, firewall~web
+          No available probe can narrow this down.
+          Could narrow it down, but out of reach: south-web, south-switch
+        Never arrived, so not counted: south-web
+      Partial diagnosis by south
+        Reports: 1 passed, 0 failed, 2 never arrived
+        No failure was reported.
+        Never arrived, so not counted: north-web, north-south
+
+    """
+  with_tool(() => {
+    expect run_command("--impact", input: input) == CommandResult { stdout: expected }
+  })
+}
+
+test "the sites that may be out of service come after the other two lines" with scenarios {
+  input = """
+    link a hub
+    link b hub
+    link hub web
+    link hub mail
+    link hub dns
+    link hub files
+    link hub wiki
+    agent a
+    agent b
+    check a-web a hub web
+    check b-web b hub web
+    check a-mail a hub mail
+    check a-dns a hub dns
+    check a-dns-tcp a hub dns
+    check b-dns b hub dns
+    check b-files b hub files
+    check a-wiki a hub wiki
+    check b-wiki b hub wiki
+    round
+    down hub web
+    down hub mail
+    block a-dns-tcp
+    stop b
+    round
+    down hub web
+    """
+  expected = """
+    Round 1
+      What happened
+        Damage: hub~web down, hub~mail down, a-dns-tcp blocked, b stopped
+        Routine checks: 2 passed, 3 failed
+        Gossip: 120 sent, 119 lost
+      Partial diagnosis by a
+        Reports: 2 passed, 3 failed, 4 never arrived
+        Out of service: mail
+        Partly out of service: dns
+        May be out of service: web
+        Broken: hub~web
+          Explains 1 failure: a-web
+        Broken: hub~mail
+          Explains 1 failure: a-mail
+        Contradiction: a-dns-tcp failed, but all its links are on paths that passed: a-dns, a-wiki
+        Never arrived, so not counted: b-web, b-dns, b-files, b-wiki
+      Stopped, so no diagnosis: b
+
+    Round 2
+      What happened
+        Damage: hub~web down
+        Routine checks: 7 passed, 2 failed
+        Gossip: 240 sent, 0 lost, 1 from an earlier round ignored
+      Diagnosis by a, b
+        Reports: 7 passed, 2 failed, 0 never arrived
+        Out of service: web
+        Broken: hub~web
+          Explains 2 failures: a-web, b-web
+
+    """
+  with_tool(() => {
+    expect run_command("--impact", input: input) == CommandResult { stdout: expected }
+  })
+}
+
+test "the sites that may be out of service are cut short too" with scenarios {
+  input = """
+    link a hub
+    link b hub
+    link hub s1
+    link hub s2
+    link hub s3
+    link hub s4
+    link hub s5
+    link hub s6
+    agent a
+    agent b
+    check a-hub a hub
+    check a1 a hub s1
+    check a2 a hub s2
+    check a3 a hub s3
+    check a4 a hub s4
+    check a5 a hub s5
+    check a6 a hub s6
+    check b1 b hub s1
+    check b2 b hub s2
+    check b3 b hub s3
+    check b4 b hub s4
+    check b5 b hub s5
+    check b6 b hub s6
+    round
+    down a hub
+    """
+  expected = """
+    Round 1
+      What happened
+        Damage: a~hub down
+        Routine checks: 6 passed, 7 failed
+        Rechecks: 0 passed, 77 failed
+        Gossip: 240 sent, 240 lost
+      Partial diagnosis by a
+        Reports: 0 passed, 7 failed, 6 never arrived
+        Out of service: hub
+        May be out of service: s1, s2, s3, s4 and 2 more
+        Broken: a~hub
+          Explains 7 failures: a-hub, a1, a2, a3 and 3 more
+        Not cleared, but not needed to explain a failure: hub~s1, hub~s2, hub~s3, hub~s4 and 2 more
+        Never arrived, so not counted: b1, b2, b3, b4 and 2 more
+      Partial diagnosis by b
+        Reports: 6 passed, 0 failed, 7 never arrived
+        No failure was reported.
+        Never arrived, so not counted: a-hub, a1, a2, a3 and 3 more
+
+    """
+  with_tool(() => {
+    expect run_command("--impact --recheck 10", input: input) == CommandResult { stdout: expected }
+  })
+}
