@@ -115,6 +115,24 @@ test "--impact adds the sites that an agent's own reports call for, and changes 
   }
 }
 
+test "whatever goes wrong, a site is only called out of service if all its checks really failed" (
+  seed: Int,
+) {
+  var rng = random.new(seed)
+  var topology = random_topology(each(Shape.all), edit rng)
+  for edit probe in topology.probes { probe.is_routine = rng.chance(0.7) }
+  var simulation = Simulation(topology, rng.between(1, 30), seed, each(none, 4))
+  for _ in 0..3 {
+    round = simulation.run_round(random_chaos(topology, edit rng))
+    failed = round.record.runs.filter(run => not run.has_passed).map(run => run.probe)
+    for section in read_report(topology, round, shows_impact: true).0 {
+      for id, probe in topology.probes {
+        if probe.is_routine and section.printed.out.has(probe.end) { expect failed.has(id) }
+      }
+    }
+  }
+}
+
 test "when the damage moves between rounds, no round's report sends anyone to a working link" (
   seed: Int,
 ) {

@@ -342,7 +342,7 @@ pub proof fn no_false_alarm_as_links_return(
 }
 
 // The harm to rule out with --impact: a client is never told two things of one site, or that a site
-// is down when nobody checks it, or when its reports are merely missing.
+// is down when nobody checks it, or when one of its checks may have passed.
 pub proof fn no_false_outage(
   probes: [Probe],
   statuses: [Status],
@@ -361,6 +361,16 @@ pub proof fn no_false_outage(
                 probe.is_routine and probe.end == site and statuses[id] is :failed
               }
             }
+        }
+      }
+    }
+  }
+
+  claim if list(probes, statuses, stamps, prospects, shows_impact: true) returns said {
+    every statement in said {
+      if statement is :impact(sites) {
+        every id, probe in probes {
+          if probe.is_routine and sites.out.has(probe.end) { statuses[id] is :failed }
         }
       }
     }
