@@ -1,11 +1,7 @@
 # Notes
 
 ## Open questions
-- How should `--impact` list a site when some of its checks' reports never arrived? By the ticket's
-  words, a site that an agent has heard nothing of is "Out of service", as none of its checks
-  passed. That breaks rule 3, so for now only the reports that arrived count (rule 12). One failure
-  and one missing report then make a site "Out of service", under "Partial diagnosis", though the
-  missing check may have passed. Should such a site be left out, or get a line of its own?
+None.
 
 ## Rules that must always hold
 1. A link on a successful path is never blamed for that same round. That's about the reports that
@@ -24,10 +20,9 @@
 9. Late gossip never replaces a newer result with an older one, and every result that an agent
    holds, with its tick, is that of a real run in that round.
 10. Rechecks cost nothing without `--recheck`: they change neither what's printed nor the speed.
-11. With `--impact`, no site is on both lines of a diagnosis, and a site with no checks is on
-    neither.
-12. A site is only on either line if one of its checks was reported to fail. It's "Partly out of
-    service" if another was reported to pass, and otherwise "Out of service".
+11. With `--impact`, no site is on two of a diagnosis's three lines, and a site is only on one if
+    one of its checks was reported to fail.
+12. A site is called "Out of service" only if all of its checks really failed in that round.
 13. `--impact` changes nothing in how the agents probe or what they blame. It only adds its lines.
 
 ## Other rules

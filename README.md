@@ -68,9 +68,15 @@ still get a working link called broken.
 
 ## Sites that are out of service
 
-With `--impact`, each diagnosis names the sites that have a failed check. A site is "Out of service"
-if none of its checks passed, and "Partly out of service" if some did. In the first example's fourth
-round, south can still get through:
+With `--impact`, each diagnosis names the sites that have a failed check, on up to three lines:
+
+| Line | The site's checks |
+|-|-|
+| Out of service | Every one was reported to fail |
+| Partly out of service | One was reported to fail and one to pass, whatever is missing |
+| May be out of service | One was reported to fail, none to pass, and a report never arrived |
+
+In the first example's fourth round, south can still get through:
 
       Diagnosis by north, south
         Reports: 2 passed, 1 failed, 0 never arrived
@@ -81,9 +87,10 @@ probes don't count, and it makes no difference why a check failed. With `--reche
 by its latest result, confirmed or not. Sites are in the order in which the scenario first names
 them, a long list is cut short without `--full`, and a line with no sites is left out.
 
-A report that never arrived isn't counted either way. So in a "Partial diagnosis", a site that's
-"Out of service" may have passed a check that the agent never heard of, and one that isn't listed
-may be down.
+All of a site's checks can fail because of damage at the checking end, so a site that's "Out of
+service" may itself be fine. In the first example's third round, north's own link is down, and it
+says that of south, which only north checks. And in a "Partial diagnosis", a site that isn't listed
+may be down, if the reports of its failures never arrived.
 
 ## Scenarios
 
@@ -121,10 +128,10 @@ which links, probes and sites it names, and as what. That the program finishes i
 - In a tick when it's stopped, nothing that it knows changes.
 
 **What a diagnosis says.** Each rule is about the reports that reached that agent, going by each
-probe's latest result. So an agent that's cut off can blame a link that another has cleared, or call
-a site out of service that another can reach. A link is "uncleared" if it's on no path that was
-reported to work. A probe is "bound to fail" if it crosses all the uncleared links of a failed path,
-though it could still pass if one of them has come back.
+probe's latest result. So an agent that's cut off can blame a link that another has cleared. A link
+is "uncleared" if it's on no path that was reported to work. A probe is "bound to fail" if it
+crosses all the uncleared links of a failed path, though it could still pass if one of them has come
+back.
 
 - A link on a path that was reported to work is never blamed, or even suspected. Every suspect is on
   a path that was reported to fail.
@@ -142,10 +149,10 @@ though it could still pass if one of them has come back.
   exactly those uncleared links. Without it, nothing is unconfirmed.
 - "Failed, then passed" has just the probes whose pass came from a recheck. "No failure remains" is
   only said if there's one of those, and no probe stands failed.
-- With `--impact`, "Out of service" has just the sites with a check that was reported to fail and
-  none that was reported to pass, and "Partly out of service" just those with both. So no site is on
-  both lines, and one with no checks, or only missing reports, is on neither. Without `--impact`,
-  neither is said.
+- With `--impact`, each of the three lines has just the sites that the table above gives it. So a
+  site is only "Out of service" if every one of its checks was reported to fail, and so really did
+  in that round. No site is on two lines, and one with no reported failure is on none. Without
+  `--impact`, none of them is said.
 - Links are only listed as impossible to tell apart if every probe that the agent can still ask for,
   or is waiting for, crosses all of them, crosses none, or is bound to fail anyway. A probe that's
   out of reach may still separate them. Two suspects of a fault are always listed together if

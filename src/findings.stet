@@ -35,6 +35,7 @@ fn in_words(statement: Statement, topology: Topology, detail: Detail) -> Text {
     :impact(sites) => {
       page.sample(2, "Out of service", topology.site_names(sites.out))
       page.sample(2, "Partly out of service", topology.site_names(sites.partly_out))
+      page.sample(2, "May be out of service", topology.site_names(sites.maybe_out))
     }
     :no_failure => page.line(2, "No failure was reported.")
     :no_failure_remains => page.line(2, "No failure remains.")

@@ -732,7 +732,7 @@ test "agents whose sites differ don't share a diagnosis, though its other lines 
     expect run_command("--ticks 2", input: input).stdout.contains("diagnosis by a, b\n{reports}")
     output = run_command("--ticks 2 --impact", input: input).stdout
     expect output.contains("diagnosis by a\n{reports}    Partly out of service: web\n")
-    expect output.contains("diagnosis by b\n{reports}    Out of service: web\n")
+    expect output.contains("diagnosis by b\n{reports}    May be out of service: web\n")
   })
 }
 

@@ -46,19 +46,24 @@ pub spec fn has_recovered(statuses: [Status], stamps: [Stamp], id: Int) -> Bool 
   has_passed(statuses, id) and stamps.get(id) is some(stamp) and stamp.is_recheck
 }
 
-// One of the site's routine checks has this status.
-pub spec fn has_check(site: SiteId, status: Status, probes: [Probe], statuses: [Status]) -> Bool {
+// One of the site's routine checks has one of these statuses.
+pub spec fn has_check(site: SiteId, wanted: [Status], probes: [Probe], statuses: [Status]) -> Bool {
   any id, probe in probes {
-    probe.is_routine and probe.end == site and statuses.get(id) == status
+    probe.is_routine
+      and probe.end == site
+      and statuses.get(id) is some(status)
+      and wanted.has(status)
   }
 }
 
 pub spec fn lists_the_affected_sites(sites: Impact, probes: [Probe], statuses: [Status]) -> Bool {
   every site: SiteId {
-    has_failure = has_check(site, :failed, probes, statuses)
-    has_pass = has_check(site, :passed, probes, statuses)
-    sites.out.has(site) == (has_failure and not has_pass)
+    has_failure = has_check(site, [:failed], probes, statuses)
+    has_pass = has_check(site, [:passed], probes, statuses)
+    lacks_report = has_check(site, [:unasked, :requested], probes, statuses)
+    sites.out.has(site) == (has_failure and not has_pass and not lacks_report)
       and sites.partly_out.has(site) == (has_failure and has_pass)
+      and sites.maybe_out.has(site) == (has_failure and not has_pass and lacks_report)
   }
 }
 

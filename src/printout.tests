@@ -19,6 +19,7 @@ pub data Printout {
   recovered: List<ProbeId> = [],
   out: List<SiteId> = [],
   partly_out: List<SiteId> = [],
+  maybe_out: List<SiteId> = [],
   has_no_failure: Bool = false,
   has_none_left: Bool = false,
   faults: List<PrintedFault> = [],
@@ -60,6 +61,7 @@ fn Printout.read_line(edit self, label: Str, rest: Str, topology: Topology) {
     "Failed, then passed" => @recovered += probes_in(rest, topology)
     "Out of service" => @out += sites_in(rest, topology)
     "Partly out of service" => @partly_out += sites_in(rest, topology)
+    "May be out of service" => @maybe_out += sites_in(rest, topology)
     "No failure remains." => @has_none_left = true
     "Broken" | "Unconfirmed" => {
       links = links_in(rest.trim_prefix("at least one of "), ", ", topology)

@@ -100,15 +100,21 @@ test "--impact adds the sites that an agent's own reports call for, and changes 
   probes: List<ProbeId> = List.filled_by(topology.probes.size, id => id)
   for agent in round.running {
     var expected = printed_by(agent.id, plain)
-    expect expected.out.is_empty() and expected.partly_out.is_empty()
+    expect expected.out.is_empty()
+      and expected.partly_out.is_empty()
+      and expected.maybe_out.is_empty()
     for site in 0..topology.sites.size {
       results = probes
         .filter(id => topology.probes[id].is_routine and topology.probes[id].end == site)
         .map(id => agent.ledger.statuses[id])
-        .filter(status => status is :passed | :failed)
-      passes = results.count(status => status is :passed)
-      if passes == 0 and results.size > 0 { expected.out.push(site) }
-      if 0 < passes < results.size { expected.partly_out.push(site) }
+      if not results.has(:failed) { continue }
+      if results.all(status => status is :failed) {
+        expected.out.push(site)
+      } else if results.has(:passed) {
+        expected.partly_out.push(site)
+      } else {
+        expected.maybe_out.push(site)
+      }
     }
 
     expect printed_by(agent.id, with_impact) == expected

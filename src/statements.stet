@@ -355,8 +355,11 @@ pub proof fn no_false_outage(
     every statement in said {
       if statement is :impact(sites) {
         every site: SiteId {
-          not (sites.out.has(site) and sites.partly_out.has(site))
-            and if sites.out.has(site) or sites.partly_out.has(site) {
+          mentions = Int(sites.out.has(site))
+            + Int(sites.partly_out.has(site))
+            + Int(sites.maybe_out.has(site))
+          mentions <= 1
+            and if mentions > 0 {
               any id, probe in probes {
                 probe.is_routine and probe.end == site and statuses[id] is :failed
               }
