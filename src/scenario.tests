@@ -85,3 +85,53 @@ test complaint {
 test "a scenario needs an agent" {
   expect parse("link a b\nround") fails Invalid { line: none, message: "the scenario has no agent" }
 }
+
+const every_kind_of_line = """
+  link aa bb
+  link bb cc
+  agent aa
+  check far aa bb cc
+  spare near aa bb
+  round
+  down aa bb from 12 until 34
+  stop aa from 12
+  block far until 34
+  loss 25%
+  delay 45
+  """
+
+// Each place that's inside a word or at its end.
+fn places_in_words(text: Str) -> List<Size> {
+  places: List<Size> = List.filled_by(text.size, at => at + 1)
+  places.filter(at => not text[at - 1].is_space())
+}
+
+fn with_added(text: Str, at: Size, added: Str) -> Text { "{text[..at]}{added}{text[at..]}" }
+
+fn reading_of(text: Str) -> Scenario? {
+  parse(text) catch _ { return none }
+}
+
+test "whatever is added to a word, the scenario is either refused or read differently" (
+  drawn: Text,
+) {
+  marks = List.filled_by(128, code => "{Char(u8(code))}") + ["\u{a0}", "\u{feff}", drawn]
+  original = parse(every_kind_of_line)
+  at = each(places_in_words(every_kind_of_line))
+  for mark in marks {
+    added = mark.words().first() else continue
+    expect reading_of(with_added(every_kind_of_line, at, added)) != original
+  }
+}
+
+test "on any kind of line, a # inside a word is refused with the line's number and the word" {
+  at = each(places_in_words(every_kind_of_line))
+  text = with_added(every_kind_of_line, at, each("#", "#2", "##x#"))
+  word = text.words().first_where(word => word.has('#')) else panic("one was added")
+  expected = Invalid {
+    line: text[..at].lines().size,
+    message: "'{word}' has a '#' in it, but a comment can't begin inside a word",
+  }
+
+  expect parse(text) fails expected
+}
