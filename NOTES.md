@@ -24,6 +24,7 @@ None.
     one of its checks was reported to fail.
 12. A site is called "Out of service" only if all of its checks really failed in that round.
 13. `--impact` changes nothing in how the agents probe or what they blame. It only adds its lines.
+14. No part of a word in a scenario is silently dropped, outside a comment.
 
 ## Other rules
 - Every agent knows every probe's path from the start. Only requests and results travel by gossip.
@@ -68,3 +69,5 @@ None.
   effect.
 - Two sites can have only one link between them. A name can't have a space, `#`, `~`, `,` or a
   control character.
+- Only ASCII white space separates words. So a `#` after a no-break space is inside a word, and is
+  refused.

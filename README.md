@@ -94,8 +94,9 @@ may be down, if the reports of its failures never arrived.
 
 ## Scenarios
 
-A scenario has one statement on each line, and `#` begins a comment. The network comes first, and
-each name has to be introduced before it's used.
+A scenario has one statement on each line. A `#` begins a comment at the start of a line or after
+white space, and outside a comment any other `#`, as in `rack#2`, is a mistake. The network comes
+first, and each name has to be introduced before it's used.
 
 | Line | Meaning |
 |-|-|
@@ -194,8 +195,8 @@ back.
   a diagnosis is marked "Partial".
 - The gossip's routes, loss and delay, and that a stopped agent sends nothing. On random trees,
   rings and meshes under steady damage, agents that are in touch agree and finish probing.
-- Reading the options and the scenario, including where each path ends, "What happened", writing the
-  report out, and the exit codes.
+- Reading the options and the scenario, including where each path ends and that no part of a word is
+  dropped, "What happened", writing the report out, and the exit codes.
 - That the program finishes without a panic.
 
 Indexes, and that a probe's result is only recorded while it's requested, or for a recheck while it

@@ -26,9 +26,10 @@ table Keyword | usage: Str                                | is_in_round: Bool {
 pub fn parse(text: Str) -> Scenario {
   var reader = Reader {}
   for index, line in text.trim_prefix("\u{feff}").lines() {
-    words = line.cut('#').0.words().list()
-    if words.is_empty() { continue }
-    reader.read_line(words[0], words[1..]) catch e {
+    {
+      words = words_before_comment(line)
+      if not words.is_empty() { reader.read_line(words[0], words[1..]) }
+    } catch e {
       fail Invalid { line: index + 1, message: e.message }
     }
   }
@@ -42,6 +43,20 @@ pub fn parse(text: Str) -> Scenario {
   }
 
   Scenario { topology: reader.topology, rounds: reader.rounds }
+}
+
+fn words_before_comment(line: Str) -> List<Str> {
+  var words = List<Str>()
+  for word in line.words() {
+    if word.starts_with("#") { break }
+    if word.has('#') {
+      fail Mistake { message: "'{word}' has a '#' in it, but a comment can't begin inside a word" }
+    }
+
+    words.push(word)
+  }
+
+  words
 }
 
 type Reader {
