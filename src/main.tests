@@ -954,3 +954,47 @@ test "a # begins a comment at the start of a line, or after white space" with sc
     expect run_command("", input: input) == CommandResult { stdout: expected }
   })
 }
+
+test "a check that goes there and back marks no site, but still finds a broken link"
+    with scenarios {
+  input = """
+    link a b
+    link b web
+    link b mail
+    agent a
+    check loop a b web b a
+    check a-mail a b mail
+    round
+    down b web
+    round
+    down a b
+    """
+  expected = """
+    Round 1
+      What happened
+        Damage: b~web down
+        Routine checks: 1 passed, 1 failed
+        Gossip: 0 sent, 0 lost
+      Diagnosis by a
+        Reports: 1 passed, 1 failed, 0 never arrived
+        Broken: b~web
+          Explains 1 failure: loop
+
+    Round 2
+      What happened
+        Damage: a~b down
+        Routine checks: 0 passed, 2 failed
+        Gossip: 0 sent, 0 lost
+      Diagnosis by a
+        Reports: 0 passed, 2 failed, 0 never arrived
+        Out of service: mail
+        Likely broken: a~b
+          Other suspects: b~web, b~mail
+          Explains 2 failures: loop, a-mail
+          No available probe can narrow this down.
+
+    """
+  with_tool(() => {
+    expect run_command("--impact", input: input) == CommandResult { stdout: expected }
+  })
+}
