@@ -5,10 +5,10 @@ import ./topology { Probe }
 // has another worse one.
 fn three_agents() -> Topology {
   probes: List<Probe> = [
-    Probe { name: "check", owner: 0, links: [0, 1, 2, 3], end: 4, is_routine: true },
-    Probe { name: "half", owner: 1, links: [0, 1], end: 2, is_routine: false },
-    Probe { name: "first", owner: 1, links: [0], end: 1, is_routine: false },
-    Probe { name: "last", owner: 2, links: [3], end: 4, is_routine: false },
+    Probe { name: "check", owner: 0, links: [0, 1, 2, 3], start: 0, end: 4, is_routine: true },
+    Probe { name: "half", owner: 1, links: [0, 1], start: 1, end: 2, is_routine: false },
+    Probe { name: "first", owner: 1, links: [0], start: 1, end: 0, is_routine: false },
+    Probe { name: "last", owner: 2, links: [3], start: 2, end: 4, is_routine: false },
   ]
   Topology { agents: [0, 1, 2], probes }
 }

@@ -1,5 +1,7 @@
+const home = 9
+
 fn probe_to(end: SiteId, is_routine: Bool = true) -> Probe {
-  Probe { name: "p", owner: 0, links: [0], end, is_routine }
+  Probe { name: "p", owner: 0, links: [0], start: home, end, is_routine }
 }
 
 // How site 0 is listed, when its checks stand like this.
@@ -30,6 +32,13 @@ test "a spare probe counts neither for a site nor against it" {
   probes = [probe_to(0), probe_to(1), probe_to(each(0..3), is_routine: false)]
   expect assess(probes, [:failed, :passed, each(Status.all)])
     == Impact { out: [0], partly_out: [], maybe_out: [] }
+}
+
+test "a check that ends where it starts changes nothing, whatever its status and the others'" (
+  others: List<Status>,
+) {
+  visits = others.map(_ => Probe { ..probe_to(home), start: 0 })
+  expect assess(visits + [probe_to(home)], others + [each(Status.all)]) == assess(visits, others)
 }
 
 test "sites are listed once each, in their own order and not that of their checks" {

@@ -6,6 +6,7 @@ fn two_agents() -> Topology {
     name: "p{id}",
     owner: id / 2,
     links: [0],
+    start: id / 2,
     end: 1 - id / 2,
     is_routine: id % 2 == 0,
   })

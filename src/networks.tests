@@ -33,7 +33,7 @@ pub fn random_topology(shape: Shape, edit rng: random.Rng) -> Topology {
       site = far_end(links[link], site)
     }
 
-    Probe { name: "p{id}", owner, links: path, end: site, is_routine: id < 5 }
+    Probe { name: "p{id}", owner, links: path, start: agents[owner], end: site, is_routine: id < 5 }
   })
 
   Topology { sites: sites.map(site => "s{site}"), links, agents, probes }

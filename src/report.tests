@@ -223,12 +223,13 @@ test "planning and reporting keep pace with 20,000 failed checks, however they o
       :overlapping_branches => [2 * n + 1, 2 * n + 2, 2 * n + 3, 2 * n + 4]
     }
 
-    probes.push(Probe { name: "c{n}", owner: 0, links, end: 2 * n + 3, is_routine: true })
+    probes.push(Probe { name: "c{n}", owner: 0, links, start: 0, end: 2 * n + 3, is_routine: true })
     if has_spares {
       probes.push(Probe {
         name: "s{n}",
         owner: 0,
         links: [2 * n + 1],
+        start: 0,
         end: 2 * n + 2,
         is_routine: false,
       })

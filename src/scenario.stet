@@ -139,9 +139,10 @@ fn Reader.add_probe(edit self, name: Str, path: [Str], is_routine: Bool) {
   owner = @agent_named(path[0])
   var links = Set<LinkId>()
   for hop in 1..path.size { links.add(@link_between(path[hop - 1], path[hop])) }
+  start = @site_named(path[0])
   end = @site_named(path[path.size - 1])
   @probe_ids[name] = @topology.probes.size
-  @topology.probes.push(Probe { name, owner, links: links.keys(), end, is_routine })
+  @topology.probes.push(Probe { name, owner, links: links.keys(), start, end, is_routine })
 }
 
 fn Reader.add_outage(edit self, trouble: Trouble, span: [Str]) {

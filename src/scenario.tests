@@ -25,8 +25,8 @@ test "every kind of line is read" {
     links: [Link { from: 0, to: 1 }, Link { from: 2, to: 1 }],
     agents: [2, 0],
     probes: [
-      Probe { name: "far", owner: 1, links: [0, 1], end: 2, is_routine: true },
-      Probe { name: "there-and-back", owner: 0, links: [1], end: 2, is_routine: false },
+      Probe { name: "far", owner: 1, links: [0, 1], start: 0, end: 2, is_routine: true },
+      Probe { name: "there-and-back", owner: 0, links: [1], start: 2, end: 2, is_routine: false },
     ],
   }
 

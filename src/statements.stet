@@ -342,7 +342,7 @@ pub proof fn no_false_alarm_as_links_return(
 }
 
 // The harm to rule out with --impact: a client is never told two things of one site, or that a site
-// is down when nobody checks it, or when one of its checks may have passed.
+// is down when nobody checks it from elsewhere, or when one of its checks may have passed.
 pub proof fn no_false_outage(
   probes: [Probe],
   statuses: [Status],
@@ -361,7 +361,10 @@ pub proof fn no_false_outage(
           mentions <= 1
             and if mentions > 0 {
               any id, probe in probes {
-                probe.is_routine and probe.end == site and statuses[id] is :failed
+                probe.is_routine
+                  and probe.start != site
+                  and probe.end == site
+                  and statuses[id] is :failed
               }
             }
         }

@@ -14,6 +14,7 @@ pub data Probe {
   name: Text,
   owner: AgentId,       // the only agent that can run it
   links: List<LinkId>,  // those on its path, each once
+  start: SiteId,        // its owner's site
   end: SiteId,          // the last site on its path
   is_routine: Bool,     // A routine check runs in every round, and a spare probe only on request.
 }

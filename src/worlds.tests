@@ -10,6 +10,7 @@ pub fn probes_over(paths: [List<LinkId>]) -> List<Probe> {
     name: "p{id}",
     owner: 0,
     links: paths[id],
+    start: 0,
     end: 0,
     is_routine: false,
   })
