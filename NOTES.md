@@ -39,8 +39,6 @@ None.
   whose uncleared links are just those that it names, and is otherwise "Unconfirmed".
 - "Failed, then passed" lists the probes whose pass came from a recheck, even if the agent never got
   the failure. "Rechecks" counts every rerun, and the rest of "What happened" is about first runs.
-- A check belongs to the last site on its line, so one that goes there and back is a check of its
-  own agent's site.
 - In each tick, an agent sends all that it knows to three peers, taking them in turn, even
   those that it has never heard from. So a few agents that are cut off from hundreds seldom talk.
 - Gossip between two agents takes one fixed shortest route, and is lost if a link of it is down as

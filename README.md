@@ -82,10 +82,13 @@ In the first example's fourth round, south can still get through:
         Reports: 2 passed, 1 failed, 0 never arrived
         Partly out of service: web
 
-A site's checks are the routine checks whose path ends there, whichever agent runs them. Spare
-probes don't count, and it makes no difference why a check failed. With `--recheck`, a check counts
-by its latest result, confirmed or not. Sites are in the order in which the scenario first names
-them, a long list is cut short without `--full`, and a line with no sites is left out.
+A site's checks are the routine checks whose path ends there, whichever agent runs them. But a path
+that goes there and back doesn't say which site it's for, so a check that ends at its own agent's
+site is no site's check, whether it passes, fails or is missing. It still counts in finding broken
+links. Spare probes don't count for a site, and it makes no difference why a check failed. With
+`--recheck`, a check counts by its latest result, confirmed or not. Sites are in the order in which
+the scenario first names them, a long list is cut short without `--full`, and a line with no sites
+is left out.
 
 All of a site's checks can fail because of damage at the checking end, so a site that's "Out of
 service" may itself be fine. In the first example's third round, north's own link is down, and it
@@ -195,8 +198,8 @@ back.
   a diagnosis is marked "Partial".
 - The gossip's routes, loss and delay, and that a stopped agent sends nothing. On random trees,
   rings and meshes under steady damage, agents that are in touch agree and finish probing.
-- Reading the options and the scenario, including where each path ends and that no part of a word is
-  dropped, "What happened", writing the report out, and the exit codes.
+- Reading the options and the scenario, including where each path starts and ends and that no part
+  of a word is dropped, "What happened", writing the report out, and the exit codes.
 - That the program finishes without a panic.
 
 Indexes, and that a probe's result is only recorded while it's requested, or for a recheck while it

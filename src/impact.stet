@@ -1,5 +1,6 @@
 // Works out which sites an outage affects, from the checks that end at them. A report that never
-// arrived may have been a pass or a failure.
+// arrived may have been a pass or a failure. A check that goes there and back is no site's, since
+// its path doesn't say which one it's for.
 import ./ledger { Status }
 import ./meaning
 import ./topology { Probe, SiteId }
@@ -37,7 +38,9 @@ fn ends_of_checks(wanted: [Status], probes: [Probe], statuses: [Status]) -> Set<
 
   var ends = Set<SiteId>()
   for id, probe in probes {
-    if probe.is_routine and wanted.has(statuses[id]) { ends.add(probe.end) }
+    if probe.is_routine and probe.end != probe.start and wanted.has(statuses[id]) {
+      ends.add(probe.end)
+    }
   }
 
   ends

@@ -50,6 +50,7 @@ pub spec fn has_recovered(statuses: [Status], stamps: [Stamp], id: Int) -> Bool 
 pub spec fn has_check(site: SiteId, wanted: [Status], probes: [Probe], statuses: [Status]) -> Bool {
   any id, probe in probes {
     probe.is_routine
+      and probe.start != site
       and probe.end == site
       and statuses.get(id) is some(status)
       and wanted.has(status)

@@ -2,7 +2,7 @@ import random
 import ./networks { Shape, random_chaos, random_links, random_topology, with_dead }
 import ./printout { Printout, unwrapped }
 import ./simulation { Simulation }
-import ./topology { AgentId, Link, LinkId, Probe, ProbeId }
+import ./topology { AgentId, Link, LinkId, Probe, ProbeId, SiteId }
 
 data Section { is_partial: Bool, agents: List<AgentId>, printed: Printout }
 
@@ -87,6 +87,10 @@ fn printed_by(agent: AgentId, sections: [Section]) -> Printout {
   sections.first_where(section => section.agents.has(agent))?.printed else panic("unnamed")
 }
 
+fn site_checked_by(probe: Probe, topology: Topology) -> SiteId? {
+  if probe.is_routine and probe.end != topology.agents[probe.owner] { probe.end } else { none }
+}
+
 test "--impact adds the sites that an agent's own reports call for, and changes nothing else" (
   seed: Int,
 ) {
@@ -105,7 +109,7 @@ test "--impact adds the sites that an agent's own reports call for, and changes 
       and expected.maybe_out.is_empty()
     for site in 0..topology.sites.size {
       results = probes
-        .filter(id => topology.probes[id].is_routine and topology.probes[id].end == site)
+        .filter(id => site_checked_by(topology.probes[id], topology) == site)
         .map(id => agent.ledger.statuses[id])
       if not results.has(:failed) { continue }
       if results.all(status => status is :failed) {
@@ -133,7 +137,9 @@ test "whatever goes wrong, a site is only called out of service if all its check
     failed = round.record.runs.filter(run => not run.has_passed).map(run => run.probe)
     for section in read_report(topology, round, shows_impact: true).0 {
       for id, probe in topology.probes {
-        if probe.is_routine and section.printed.out.has(probe.end) { expect failed.has(id) }
+        if site_checked_by(probe, topology) is some(site) and section.printed.out.has(site) {
+          expect failed.has(id)
+        }
       }
     }
   }

@@ -376,7 +376,9 @@ pub proof fn no_false_outage(
     every statement in said {
       if statement is :impact(sites) {
         every id, probe in probes {
-          if probe.is_routine and sites.out.has(probe.end) { statuses[id] is :failed }
+          if probe.is_routine and probe.end != probe.start and sites.out.has(probe.end) {
+            statuses[id] is :failed
+          }
         }
       }
     }
