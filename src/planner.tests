@@ -89,6 +89,51 @@ test "no probe splits the smallest explanations more evenly than the first choic
   )
 }
 
+// The links that are the only uncleared one on a failed path.
+fn proven_links(world: World) -> Set<LinkId> {
+  uncleared = world.uncleared()
+  Set.of(world.ids_that(:failed).filter_map(id => {
+    [link] = world.probes[id].links.filter(link => uncleared.has(link)) else return none
+    link
+  }))
+}
+
+fn could_prove_a_link(id: ProbeId, world: World) -> Bool {
+  [Status.passed, :failed].any(result => {
+    var after = copy world
+    after.statuses[id] = result
+    not proven_links(world).has_all(proven_links(after))
+  })
+}
+
+test "of the probes that are nearest to even, one that could prove a link broken comes first" (
+  seed: Int,
+) {
+  for variation in 0..20 {
+    world = World(seed +% variation)
+    found = evidence.gather(world.probes, world.statuses)
+    first = next_probes(world.probes, found, all_in_reach(world.statuses)).first() else continue
+    (possible, smallest) = (world.minimal_explanations(), world.smallest_explanations())
+    for id, rival in world.probes {
+      if splits(rival, possible) > 0
+          and splits(rival, smallest) == splits(world.probes[first], smallest)
+          and could_prove_a_link(id, world) {
+        expect could_prove_a_link(first, world)
+      }
+    }
+  }
+}
+
+test "at any odds, and wherever the paths end, a tie goes to the probe that could prove a link" {
+  // A pass of the prover leaves one suspect. The other probe crosses just one, and goes on.
+  size = each(3..30)
+  suspects: List<LinkId> = List.filled_by(size, link => link)
+  prover = suspects[..size - 1] + List.filled_by(each(0..3), at => 100 + at)
+  other = suspects[..1] + List.filled_by(each(1..4), at => 200 + at)
+  expect plan([suspects], [(prover, :available), (other, :available)]) == [1]
+  expect plan([suspects], [(other, :available), (prover, :available)]) == [2]
+}
+
 const longest_path = 9
 
 // Fifty routes cross a backbone of links 0 to 2. Each has up to three links before it and three
