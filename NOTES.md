@@ -1,7 +1,11 @@
 # Notes
 
 ## Open questions
-None.
+- Does "could prove a link broken" cover a long shot, whose proof needs a result that no smallest
+  explanation gives? When a shared link dies, each office's probe of its own link is one. If they
+  all came first, fifty would be run before the probe that narrows the fault down. So for now they
+  only do while a fault has no more of them than its widest failure has suspects, leaving out
+  failures that have all of another's.
 
 ## Rules that must always hold
 1. A link on a successful path is never blamed for that same round. That's about the reports that
@@ -51,9 +55,10 @@ None.
   another that could narrow it down is awaited, so a very tangled fault can outlast the round. The
   diagnosis then says so.
 - The most telling probe is the one nearest to even odds of passing, with each smallest explanation
-  taken to be as likely as any other. Among equals, it's the one that comes nearest to proving a
-  smallest explanation right. Probing goes on while any available probe could tell two explanations
-  apart, even if one of them needs more broken links.
+  taken to be as likely as any other. Odds within a billionth are equal. Among equals, one comes
+  first if either of its results would prove a link broken, and then the one that comes nearest to
+  proving a smallest explanation right. Probing goes on while any available probe could tell two
+  explanations apart, even if one of them needs more broken links.
 - "No available probe can narrow this down" is only said under "Likely broken". Under "at least one
   of", the list of links that can't be told apart says as much.
 - A failure that several faults would explain is listed under one of them.

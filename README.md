@@ -185,7 +185,8 @@ back.
   suspects are just the links that some explanation needs, that the reports in hand don't separate
   the lookalikes, and that no other lookalikes are missed.
 - That the planner picks a probe when one would help, that its first pick splits the explanations
-  most evenly, and that an agent loses nothing by planning only after news or a deadline.
+  most evenly, that a tie goes to a probe that could prove a link broken (NOTES.md has the one
+  exception), and that an agent loses nothing by planning only after news or a deadline.
 - That when probes can settle one dead link, a few are enough, even with fifty failed checks.
 - That a round begins with just the routine checks due, and that a probe which is due gets run.
 - That an agent's waits last for 15 ticks of running, and that results, requests and word of who has

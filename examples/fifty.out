@@ -35,8 +35,8 @@ Round 3
   What happened
     Damage: pop1~pop2 down, denver stopped
     Routine checks: 1 passed, 40 failed
-    Tick 16: camden ran camden-edge on request, and it failed
-    Tick 17: boston ran boston-pop1 on request, and it passed
+    Tick 16: boston ran boston-pop1 on request, and it passed
+    Tick 17: camden ran camden-edge on request, and it failed
     Tick 18: eugene ran eugene-spine on request, and it failed
     Gossip: 1440 sent, 358 lost, 19 from an earlier round ignored
   Partial diagnosis by albany, boston, camden, eugene

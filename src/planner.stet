@@ -1,7 +1,7 @@
 // Chooses the probes to ask for next.
 import ./evidence { Clue, Evidence, crosses, has_failed, holds_a_break, is_on_passed_path }
 import ./faults { Fault }
-import ./forecast { Forecast }
+import ./forecast { Forecast, Promise }
 import ./ledger { Status }
 import ./subsets
 import ./topology { LinkId, Probe, ProbeId }
@@ -194,8 +194,9 @@ data Candidate {
 }
 
 // The best probe is the one nearest to even odds, which rules out half of the smallest explanations
-// whichever way it goes. Of two that are as near, the better one comes closer to settling a fault.
-// After that comes the likelier to pass, since a pass clears links for good, and then the shorter.
+// whichever way it goes. Of two that are as near, the better one could prove a link broken, or else
+// comes closer to settling a fault. After that comes the likelier to pass, since a pass clears
+// links for good, and then the shorter.
 fn ranked(
   candidates: [Candidate],
   probes: [Probe],
@@ -215,17 +216,66 @@ fn ranked(
   }
 
   forecast = Forecast(found, explained, in_reach)
-  ranks = Map.of(candidates, candidate => {
-    probe = probes[candidate.probe]
+  chances = candidates.map(candidate => {
+    links = probes[candidate.probe].links
     var chance = 1.0
-    for at in candidate.crossed { chance *= odds[at].chance_to_avoid(probe.links) }
-    (
-      candidate.probe,
-      ((chance - 0.5).abs(), forecast.outlook_after(probe), -chance, probe.links.size),
-    )
+    for at in candidate.crossed { chance *= odds[at].chance_to_avoid(links) }
+    chance
   })
 
+  unevenness = without_rounding(chances.map(chance => (chance - 0.5).abs()))
+  promises = List.filled_by(
+    candidates.size,
+    at => forecast.promise_of(probes[candidates[at].probe], chances[at]),
+  )
+  is_prover = find_provers(candidates, promises, clusters)
+  ranks = Map.of_pairs(List.filled_by(candidates.size, at => {
+    probe = probes[candidates[at].probe]
+    outlook = forecast.outlook_after(probe)
+    tends_to_fail = chances[at] < 0.5 - rounding
+    rank = (unevenness[at], not is_prover[at], outlook, tends_to_fail, probe.links.size)
+    (candidates[at].probe, rank)
+  }))
+
   candidates.sorted_by(candidate => ranks[candidate.probe])
+}
+
+// Which candidates come first for what they could prove. A fault's long shots only do if there's no
+// more than a path's worth of them, or fifty offices would each try their own link before any tried
+// the one that they share.
+fn find_provers(
+  candidates: [Candidate],
+  promises: [Promise],
+  clusters: [List<Clue>],
+) -> List<Bool> {
+  var room: List<Int> = clusters.map(
+    clues => clues.map(clue => clue.suspects.size).max() else panic("a fault has a clue")
+  )
+  for at, candidate in candidates {
+    if promises[at] is not :long_shot { continue }
+    for cluster in candidate.crossed { room[cluster] -= 1 }
+  }
+
+  List.filled_by(candidates.size, at => match promises[at] {
+    :could_prove => true
+    :long_shot => candidates[at].crossed.any(cluster => room[cluster] >= 0)
+    :cannot_prove => false
+  })
+}
+
+// Chances that are this close only differ by how the floats were rounded.
+const rounding = 1e-9
+
+// Gives each run of such values its lowest, so that they tie.
+fn without_rounding(values: [F64]) -> List<F64> {
+  order = List.filled_by(values.size, at => at).sorted_by(at => values[at])
+  var level = copy values[..]
+  for step in 1..order.size {
+    (lower, higher) = (order[step - 1], order[step])
+    if values[higher] - values[lower] <= rounding { level[higher] = level[lower] }
+  }
+
+  level
 }
 
 // Every smallest set of links that explains a fault is taken to be as likely as any other.

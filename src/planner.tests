@@ -98,10 +98,12 @@ fn proven_links(world: World) -> Set<LinkId> {
   }))
 }
 
-fn could_prove_a_link(id: ProbeId, world: World) -> Bool {
-  [Status.passed, :failed].any(result => {
+// Whether the probe's result would prove a link broken, if one of these explanations were true.
+fn would_prove(id: ProbeId, world: World, explanations: [List<LinkId>]) -> Bool {
+  results = Set.of(explanations.map(down => is_cut(world.probes[id], down)))
+  results.any(has_failed => {
     var after = copy world
-    after.statuses[id] = result
+    after.statuses[id] = if has_failed { :failed } else { :passed }
     not proven_links(world).has_all(proven_links(after))
   })
 }
@@ -114,14 +116,39 @@ test "of the probes that are nearest to even, one that could prove a link broken
     found = evidence.gather(world.probes, world.statuses)
     first = next_probes(world.probes, found, all_in_reach(world.statuses)).first() else continue
     (possible, smallest) = (world.minimal_explanations(), world.smallest_explanations())
-    for id, rival in world.probes {
-      if splits(rival, possible) > 0
-          and splits(rival, smallest) == splits(world.probes[first], smallest)
-          and could_prove_a_link(id, world) {
-        expect could_prove_a_link(first, world)
-      }
+    ids: List<ProbeId> = List.filled_by(world.probes.size, id => id)
+    provers = ids.filter(id => {
+      splits(world.probes[id], possible) > 0
+        and splits(world.probes[id], smallest) == splits(world.probes[first], smallest)
+        and would_prove(id, world, possible)
+    })
+
+    if provers.has(first) { continue }
+
+    // Only long shots are passed over, and only if they outnumber the suspects of each clue.
+    expect not provers.any(id => would_prove(id, world, smallest))
+    for clues in faults.split(found.clues) {
+      long_shots = provers.count(id => is_cut(world.probes[id], faults.suspects_of(clues)))
+      expect long_shots == 0 or clues.all(clue => long_shots > clue.suspects.size)
     }
   }
+}
+
+test "long shots come first too, unless there's more than a path's worth of them" {
+  // Link 0 would explain it all, and the last probe should narrow the suspects down to two. Each of
+  // the others should pass, but would prove its link broken if it failed.
+  failed: List<List<LinkId>> = List.filled_by(5, n => [10 + n, 0, 20 + n, 30 + n])
+  long_shots: List<(List<LinkId>, Prospect)> = List.filled_by(5, n => ([10 + n], :available))
+  expect plan(failed, long_shots[..4] + [([10, 0], :available)]) == [5]
+  expect plan(failed, long_shots + [([10, 0], :available)]) == [10]
+}
+
+test "rounding breaks no tie, even if neither probe could prove a link broken" {
+  // Each is as likely to pass as the other is to fail. A failure of the shorter says more.
+  size = each(5..30)
+  suspects: List<LinkId> = List.filled_by(size, link => link)
+  few = each(2..(size + 1) / 2)
+  expect plan([suspects], [(suspects[few..], :available), (suspects[..few], :available)]) == [2]
 }
 
 test "at any odds, and wherever the paths end, a tie goes to the probe that could prove a link" {

@@ -83,6 +83,35 @@ pub fn Index.find_within(self, path: [LinkId]) -> Size? {
   none
 }
 
+// The same, for the sets that lie on a path but for one of their links.
+pub type NearIndex {
+  sets: List<List<LinkId>> = [],
+  summaries: List<u64> = [],
+  filed_under: Map<LinkId, List<Size>> = Map(),  // under two links, as the path may lack either
+}
+
+pub fn NearIndex.new() -> NearIndex { NearIndex {} }
+
+pub fn NearIndex.add(edit self, set: [LinkId]) {
+  for link in set.sorted_by(link => @filed_under.get(link)?.size else 0).first_items(2) {
+    @filed_under.get_or_insert(link, []).push(@sets.size)
+  }
+
+  @summaries.push(summarize(set))
+  @sets.push(set)
+}
+
+// Whether the path crosses one of the sets, and leaves out just one of its links.
+pub fn NearIndex.has_all_but_one_on(self, path: [LinkId]) -> Bool {
+  mask = summarize(path)
+  path.any(
+    key => @filed_under.get(key) is some(positions) and positions.any(at => {
+      (@summaries[at] & ~mask).count_ones() <= 1
+        and @sets[at].count(link => not path.has(link)) == 1
+    })
+  )
+}
+
 test "finds a set just when trying each would" (masks: List<u8>, path_mask: u8) {
   links: List<LinkId> = List.filled_by(8, link => link)
   var index = Index()
@@ -103,4 +132,20 @@ test "links that share a bit of the summary aren't mistaken for each other" {
   index.add([0, 65])
   expect index.find_within([0, 129]) is none
   expect index.find_within([65, 0]) == 1
+}
+
+// Links 64 apart share a bit of the summary.
+fn links_of(mask: u8) -> List<LinkId> {
+  links: List<LinkId> = [0, 1, 2, 3, 64, 65, 66, 128]
+  List.filled_by(8, at => at).filter(at => ((mask >> at) & 1) == 1).map(at => links[at])
+}
+
+test "finds a set that lacks one link just when trying each would" (
+  masks: List<u8>,
+  path_mask: u8,
+) {
+  var index = NearIndex()
+  for mask in masks { index.add(links_of(mask)) }
+  expect index.has_all_but_one_on(links_of(path_mask))
+    == masks.any(mask => (mask & path_mask) != 0 and (mask & ~path_mask).count_ones() == 1)
 }
