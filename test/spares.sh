@@ -1,9 +1,9 @@
 #!/bin/sh
-# 100 offices each check 100 of 200 services over one dead link. No spare can settle that, so spares
-# are run until the round ends, and every agent has news to plan by in every tick.
+# 100 offices each check 100 services over one dead link. No spare can settle that, so spares are
+# run until the round ends, and the agents keep getting news to plan by.
 set -eu
 
-# The argument is how many spares each office has, to the services that it doesn't check.
+# There are 200 services. The argument is how many spares each office has, to those it doesn't check.
 offices() {
   awk -v spares="$1" 'BEGIN {
     print "link core edge"
@@ -49,3 +49,25 @@ expect_pace() {
 
 offices 100 > many-spares
 expect_pace '4097325195 32898' many-spares
+expect_pace '786350732 32936' many-spares --recheck 10
+
+# Each request has to travel to another agent.
+offices 1 > one-spare
+expect_pace '80082471 13772' one-spare
+
+# The agents are further apart in what they know.
+{ offices 100; printf 'loss 30%%\ndelay 5\n'; } > poor-gossip
+expect_pace '712328292 47380' poor-gossip
+
+# Each office has its own services, and a spare that passes, which changes a hundred clues.
+awk 'BEGIN {
+  print "link core edge"
+  for (a = 0; a < 100; a++) {
+    print "link o" a " r" a "\nlink r" a " core\nagent o" a "\nspare n" a, "o" a, "r" a
+    for (s = 100 * a; s < 100 * (a + 1); s++) {
+      print "link edge v" s "\ncheck c" s, "o" a, "r" a, "core edge v" s
+    }
+  }
+  print "round\ndown core edge"
+}' > passing-spares
+expect_pace '1331227740 407434' passing-spares
