@@ -171,6 +171,8 @@ back.
 
 - Only a probe that's available, isn't bound to fail, and crosses an uncleared link of a failed
   path. That it asks for the most telling one, or for any at all, is only tested.
+- The simulator works out a plan once for agents that know the same. Each still asks for just what
+  the planner picks from its own reports.
 - A probe is available just when it isn't yet asked for, its owner has been heard from, and its
   owner has no report overdue. It's only out of reach if its owner has a report overdue, or still
   hasn't been heard from when the wait for first word is over.
@@ -219,4 +221,5 @@ src/agent.stet has the rules that each node follows, and src/ledger.stet what it
 src/diagnosis.stet, src/confirmations.stet, src/planner.stet and src/forecast.stet do its reasoning,
 and src/impact.stet finds the sites that are out of service. src/statements.stet decides what a
 diagnosis says, src/meaning.stet defines when that's true, and src/findings.stet has the wording.
-src/network.stet and src/simulation.stet are the world around it.
+src/network.stet and src/simulation.stet are the world around it, and src/plans.stet saves the
+simulator from working out a plan twice.

@@ -6,9 +6,9 @@
 // runs its due probes and rechecks, lets it plan, and sends its ledger to its next peers.
 import random
 import ./damage { Tick }
-import ./evidence
 import ./ledger { Ledger, Stamp, Status, same_results }
 import ./planner { Prospect }
+import ./plans { Plans, work_out }
 import ./topology { AgentId, ProbeId, Topology }
 
 // How many peers an agent gossips to in a tick.
@@ -145,7 +145,7 @@ pub fn Agent.record(edit self, probe: ProbeId, has_passed: Bool, stamp: Stamp) {
 }
 
 // Asks for the most telling probes. The requests go out with its gossip.
-pub fn Agent.plan(edit self, topology: Topology) {
+pub fn Agent.plan(edit self, edit plans: Plans) {
   // However long it has waited, silence doesn't become a result.
   claim same_results(old @ledger.statuses, @ledger.statuses) and @ledger.round == old @ledger.round
   claim @ledger.stamps == old @ledger.stamps
@@ -154,13 +154,20 @@ pub fn Agent.plan(edit self, topology: Topology) {
   claim every id in 0..@ledger.statuses.size {
     if @ledger.statuses[id] != (old @ledger.statuses)[id] {
       @ledger.statuses[id] is :requested
-        and (old self).can_ask_for(id, topology)
-        and planner.is_worth_running(topology.probes[id], topology.probes, old @ledger.statuses)
+        and (old self).can_ask_for(id, plans.topology)
+        and planner.is_worth_running(
+          plans.topology.probes[id],
+          plans.topology.probes,
+          old @ledger.statuses,
+        )
     }
   }
 
-  // When it's time to plan, it asks for just the probes that the planner picks.
-  claim if (old self).is_time_to_plan() and (old self).picks(topology) returns picks {
+  // When it's time to plan, it asks for just the probes that the planner picks from its own
+  // reports, whatever other agents have planned.
+  claim if (old self).is_time_to_plan()
+      and (old self).prospects(plans.topology) returns hopes
+      and work_out(plans.topology.probes, old @ledger.statuses, hopes) returns picks {
     every id in 0..@ledger.statuses.size {
       (@ledger.statuses[id] != (old @ledger.statuses)[id]) == picks.has(id)
     }
@@ -168,49 +175,40 @@ pub fn Agent.plan(edit self, topology: Topology) {
 
   if not @is_time_to_plan() { return }
 
-  for probe in @picks(topology) { @ledger.request(probe) }
+  for probe in @picks(edit plans) { @ledger.request(probe) }
   @next_plan = start_waiting(edit @deadlines, @ledger, @now)
 }
 
 fn Agent.is_time_to_plan(self) -> Bool { @next_plan is some(due) and due <= @now }
 
-fn Agent.picks(self, topology: Topology) -> List<ProbeId> {
-  claim topology.probes.size == @ledger.statuses.size
+fn Agent.picks(self, edit plans: Plans) -> List<ProbeId> {
+  claim identical(plans.topology, old plans.topology)
+  claim plans.topology.probes.size == @ledger.statuses.size
   claim every id in result {
-    id < topology.probes.size
-      and @can_ask_for(id, topology)
-      and planner.is_worth_running(topology.probes[id], topology.probes, @ledger.statuses)
+    id < plans.topology.probes.size
+      and @can_ask_for(id, plans.topology)
+      and planner.is_worth_running(
+        plans.topology.probes[id],
+        plans.topology.probes,
+        @ledger.statuses,
+      )
   }
 
-  // The planner is given every clue, and none of its picks is dropped.
-  claim if evidence.gather(topology.probes, @ledger.statuses) returns found
-      and @prospects(topology) returns hopes
-      and planner.next_probes(topology.probes, found, hopes) returns best {
+  // None of the planner's picks is dropped.
+  claim if @prospects(plans.topology) returns hopes
+      and work_out(plans.topology.probes, @ledger.statuses, hopes) returns best {
     result == best
   }
 
   // With rechecks, there can be news in every tick, long after the last useful probe has run.
-  prospects = @prospects(topology)
+  prospects = @prospects(plans.topology)
   if @recheck is not none
-      and not planner.has_options(topology.probes, @ledger.statuses, prospects) {
-    proof planner.picks_need_options(topology.probes, @ledger.statuses, prospects)
+      and not planner.has_options(plans.topology.probes, @ledger.statuses, prospects) {
+    proof planner.picks_need_options(plans.topology.probes, @ledger.statuses, prospects)
     return []
   }
 
-  gathered = evidence.gather(topology.probes, @ledger.statuses)
-  picks = planner.next_probes(topology.probes, gathered, prospects)
-  prove every id in picks {
-    not evidence.holds_a_break(topology.probes, @ledger.statuses, topology.probes[id].links)
-  } by {
-    evidence.clues_find_every_break(
-      gathered.clues,
-      topology.probes,
-      @ledger.statuses,
-      topology.probes[id].links,
-    )
-  }
-
-  picks
+  plans.picks(@ledger.statuses, prospects)
 }
 
 // Gives each new request a deadline, and returns the next one that's still to come.

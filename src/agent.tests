@@ -20,7 +20,9 @@ fn agent(id: AgentId, topology: Topology = three_agents(), recheck: Interval? = 
 
 fn Agent.plan_at(edit self, tick: Int) {
   while @now < tick { @begin_tick() }
-  @plan(three_agents())
+  topology = three_agents()
+  var plans = Plans(topology)
+  @plan(edit plans)
 }
 
 // Agent 0, once its check has failed and it has heard from the others.
@@ -107,13 +109,14 @@ test "it gossips to every peer before it repeats one" {
   expect alone.next_peers() == []
 }
 
-test "planning only when there's news or a deadline asks for what planning in every tick would" (
+test "sharing plans, and only after news or a deadline, asks for what planning afresh always would" (
   seed: Int,
 ) {
   var rng = random.new(seed)
   topology = random_topology(each(Shape.all), edit rng)
   recheck: Interval? = each(none, 5)
   var agents = List.filled_by(topology.agents.size, id => agent(id, topology, recheck))
+  var shared_plans = Plans(topology)
   for tick in 0..4 * patience {
     // Gossip is scarce, and agents are often slow to run their probes, so many deadlines pass.
     gossip = copy agents[rng.below(agents.size)].ledger
@@ -131,8 +134,9 @@ test "planning only when there's news or a deadline asks for what planning in ev
       }
 
       var eager = Agent { ..thrifty, next_plan: 0 }
-      eager.plan(topology)
-      thrifty.plan(topology)
+      var own_plans = Plans(topology)
+      eager.plan(edit own_plans)
+      thrifty.plan(edit shared_plans)
       expect thrifty.ledger == eager.ledger and thrifty.deadlines == eager.deadlines
     }
   }

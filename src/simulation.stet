@@ -6,6 +6,7 @@ import ./damage { Conditions, Damage, Tick }
 import ./diagnosis { are_faithful }
 import ./ledger { Ledger, Stamp }
 import ./network { Message, Network }
+import ./plans { Plans }
 import ./topology { AgentId, LinkId, ProbeId, Topology }
 
 pub type RoundLength = Int where 1 <= it <= damage.max_tick
@@ -157,12 +158,14 @@ pub fn Simulation.run_round(edit self, conditions: Conditions) -> Round {
   claim @recheck == old @recheck
 
   @round += 1
-  var agents = List<Agent>(), record = Record {}
+  var agents = List<Agent>(), record = Record {}, plans = Plans(@topology)
   for id in 0..@topology.agents.size {
     agents.push(Agent(@topology, id, @round, @recheck, edit @rng))
   }
 
-  for now in 0..@length { @run_tick(edit agents, now, conditions, edit record) }
+  for now in 0..@length {
+    @run_tick(edit agents, now, conditions, edit plans, edit record)
+  }
 
   final_damage = conditions.at(@length - 1)
   stopped = agents.map(agent => agent.id).filter(id => final_damage.is_stopped(id))
@@ -176,6 +179,7 @@ fn Simulation.run_tick(
   edit agents: [Agent],
   now: Tick,
   conditions: Conditions,
+  edit plans: Plans,
   edit record: Record,
 ) {
   proved require @is_honest(agents, record), record.is_real(@topology, conditions)
@@ -196,7 +200,7 @@ fn Simulation.run_tick(
     agent.begin_tick()
     @run_probes(edit agent, now, damage, edit record)
     @run_rechecks(edit agent, now, damage, edit record)
-    agent.plan(@topology)
+    agent.plan(edit plans)
     @gossip(edit agent, conditions, damage, edit record)
   }
 }
