@@ -215,6 +215,10 @@ round while thousands of different failures stand, the agents plan again in ever
 slowest such round that was tried took 40 to 55 seconds. Gossip that's on its way takes memory, at
 that size about 1 MB for each tick of `delay`, and up to 17 MB with `--recheck`.
 
+If spares are run for one fault until such a round ends, it takes up to about three times as long as
+with none (test/spares.sh). It's slower if that goes on for several large faults at once, since few
+agents then know just the same: two took five times as long, and ten took 35 seconds.
+
 ## The code
 
 src/agent.stet has the rules that each node follows, and src/ledger.stet what it gossips.

@@ -29,7 +29,7 @@ pub type Agent {
   recheck: Interval?,
   now: Int = -1,  // 0 in its first tick. Time that it spends stopped isn't time spent waiting.
   peers: Deque<AgentId>,  // The one that has gone longest without gossip is first.
-  deadlines: Map<ProbeId, Int> = Map(),  // for the requests that it has known of
+  deadlines: Map<ProbeId, Int> = Map(),  // for the requests that it's waiting on
   next_plan: Int? = 0,  // Planning again is pointless until there's news, or a deadline passes.
 }
 
@@ -211,8 +211,9 @@ fn Agent.picks(self, edit plans: Plans) -> List<ProbeId> {
   plans.picks(@ledger.statuses, prospects)
 }
 
-// Gives each new request a deadline, and returns the next one that's still to come.
+// Gives each new request a deadline, forgets those that were met, and returns the next to come.
 fn start_waiting(edit deadlines: Map<ProbeId, Int>, ledger: Ledger, now: Int) -> Int? {
+  deadlines.retain((probe, _) => ledger.statuses[probe] is :requested)
   var upcoming = List<Int>()
   if now < patience { upcoming.push(patience) }  // for hearing from the other agents at all
   for probe, status in ledger.statuses {

@@ -75,17 +75,28 @@ fn testable_links(probes: [Probe], statuses: [Status], prospects: [Prospect]) ->
   testable
 }
 
-pub fn telling_probes(probes: [Probe], suspects: [LinkId], clues: [Clue]) -> List<ProbeId> {
-  claim every id in result { id < probes.size and is_telling(probes[id], suspects, clues) }
-  claim every id in 0..probes.size {
-    if is_telling(probes[id], suspects, clues) { result.has(id) }
+pub fn telling_probes(
+  among: [ProbeId],
+  probes: [Probe],
+  suspects: [LinkId],
+  clues: [Clue],
+) -> List<ProbeId> {
+  claim every id in result {
+    among.has(id) and id < probes.size and is_telling(probes[id], suspects, clues)
   }
+
+  claim every id in among {
+    if id < probes.size and is_telling(probes[id], suspects, clues) { result.has(id) }
+  }
+
+  if among.is_empty() { return [] }
 
   suspect_set = Set.of(suspects)
   index = index_clues(clues)
   var telling = List<ProbeId>()
-  for id, probe in probes {
-    if probe.links.any(link => suspect_set.has(link)) and index.find_within(probe.links) is none {
+  for id in among {
+    links = probes[id].links
+    if links.any(link => suspect_set.has(link)) and index.find_within(links) is none {
       telling.push(id)
     }
   }
@@ -102,7 +113,8 @@ pub fn index_clues(clues: [Clue]) -> subsets.Index {
   index
 }
 
-// Returns the most telling probes, best first.
+// Returns the most telling probes, best first. Each fault has one probe under way at a time, since
+// its result decides which is best next, but separate faults are looked into side by side.
 pub fn next_probes(probes: [Probe], found: Evidence, prospects: [Prospect]) -> List<ProbeId> {
   require prospects.size == probes.size
   claim every id in result {
@@ -114,9 +126,26 @@ pub fn next_probes(probes: [Probe], found: Evidence, prospects: [Prospect]) -> L
       }
   }
 
-  telling = telling_probes(probes, faults.suspects_of(found.clues), found.clues)
-  if not telling.any(id => prospects[id] is :available) { return [] }
-  one_per_fault(telling, probes, found, prospects)
+  suspects = faults.suspects_of(found.clues)
+  clusters = faults.split(found.clues)
+  cluster_of = index_suspects(clusters)
+  var busy = Set<Size>()
+  for id in telling_probes(probes_that_are(:awaited, prospects), probes, suspects, found.clues) {
+    busy.extend(probes[id].links.filter_map(link => cluster_of.get(link)))
+  }
+
+  // There can be thousands of spares, so they're only looked into for a fault that's ready for one.
+  ready = probes_that_are(:available, prospects).filter(id => {
+    not probes[id].links.any(link => cluster_of.get(link) is some(cluster) and busy.has(cluster))
+  })
+
+  candidates = telling_probes(ready, probes, suspects, found.clues).map(probe => Candidate {
+    probe,
+    crossed: Set.of(probes[probe].links.filter_map(link => cluster_of.get(link))),
+  })
+
+  if candidates.is_empty() { return [] }
+  one_per_fault(ranked(candidates, probes, found, clusters, prospects))
 }
 
 // So an agent that has no options loses nothing by not asking the planner.
@@ -139,38 +168,24 @@ pub proof fn picks_need_options(probes: [Probe], statuses: [Status], prospects: 
   }
 }
 
-// Each fault has one probe under way at a time, since its result decides which is best next, but
-// separate faults are looked into side by side.
-fn one_per_fault(
-  telling: [ProbeId],
-  probes: [Probe],
-  found: Evidence,
-  prospects: [Prospect],
-) -> List<ProbeId> {
-  claim every id in result { telling.has(id) and prospects.get(id) is some(:available) }
+fn probes_that_are(wanted: Prospect, prospects: [Prospect]) -> List<ProbeId> {
+  claim every id in result { prospects.get(id) == wanted }
 
-  clusters = faults.split(found.clues)
-  cluster_of = index_suspects(clusters)
-  var busy = Set<Size>(), candidates = List<Candidate>()
-  for probe in telling {
-    invariant every candidate in candidates {
-      telling.has(candidate.probe) and prospects.get(candidate.probe) is some(:available)
-    }
-
-    crossed = Set.of(probes[probe].links.filter_map(link => cluster_of.get(link)))
-    match prospects[probe] {
-      :available => candidates.push(Candidate { probe, crossed })
-      :awaited => busy.add_all(crossed)
-      :out_of_reach | :reported => {}
-    }
+  var ids = List<ProbeId>()
+  for id, prospect in prospects {
+    if prospect == wanted { ids.push(id) }
   }
 
-  // Ranking is the slow part, so it's only done when a fault is ready for another probe.
-  candidates.retain(candidate => not busy.has_any(candidate.crossed))
-  if candidates.is_empty() { return [] }
+  ids
+}
 
-  var chosen = List<ProbeId>()
-  for candidate in ranked(candidates, probes, found, clusters, prospects) {
+fn one_per_fault(best_first: [Candidate]) -> List<ProbeId> {
+  claim every id in result {
+    any candidate in best_first { candidate.probe == id }
+  }
+
+  var busy = Set<Size>(), chosen = List<ProbeId>()
+  for candidate in best_first {
     if busy.has_any(candidate.crossed) { continue }
     busy.add_all(candidate.crossed)
     chosen.push(candidate.probe)

@@ -71,7 +71,7 @@ test "a probe is telling just when two explanations disagree about its result" (
   world = World(seed)
   explanations = world.minimal_explanations()
   clues = evidence.gather(world.probes, world.statuses).clues
-  telling = telling_probes(world.probes, faults.suspects_of(clues), clues)
+  telling = telling_probes(world.ids(), world.probes, faults.suspects_of(clues), clues)
   for id, probe in world.probes { expect telling.has(id) == (splits(probe, explanations) > 0) }
 }
 
@@ -80,7 +80,8 @@ test "no probe splits the smallest explanations more evenly than the first choic
   found = evidence.gather(world.probes, world.statuses)
   chosen = next_probes(world.probes, found, all_in_reach(world.statuses))
   expect chosen.is_empty()
-    == telling_probes(world.probes, faults.suspects_of(found.clues), found.clues).is_empty()
+    == telling_probes(world.ids(), world.probes, faults.suspects_of(found.clues), found.clues)
+      .is_empty()
 
   first = chosen.first() else return
   explanations = world.smallest_explanations()
@@ -116,8 +117,7 @@ test "of the probes that are nearest to even, one that could prove a link broken
     found = evidence.gather(world.probes, world.statuses)
     first = next_probes(world.probes, found, all_in_reach(world.statuses)).first() else continue
     (possible, smallest) = (world.minimal_explanations(), world.smallest_explanations())
-    ids: List<ProbeId> = List.filled_by(world.probes.size, id => id)
-    provers = ids.filter(id => {
+    provers = world.ids().filter(id => {
       splits(world.probes[id], possible) > 0
         and splits(world.probes[id], smallest) == splits(world.probes[first], smallest)
         and would_prove(id, world, possible)

@@ -227,7 +227,8 @@ test "under steady damage, agents in touch agree, finish probing and blame no wo
     }
 
     clues = evidence.gather(topology.probes, statuses).clues
-    for probe in planner.telling_probes(topology.probes, faults.suspects_of(clues), clues) {
+    ids: List<ProbeId> = List.filled_by(statuses.size, id => id)
+    for probe in planner.telling_probes(ids, topology.probes, faults.suspects_of(clues), clues) {
       expect pieces[topology.probes[probe].owner] != pieces[agent.id]
     }
 

@@ -37,9 +37,10 @@ pub fn World.new(seed: Int) -> World {
 
 pub fn is_cut(probe: Probe, down: [LinkId]) -> Bool { probe.links.any(link => down.has(link)) }
 
+pub fn World.ids(self) -> List<ProbeId> { List.filled_by(@probes.size, id => id) }
+
 pub fn World.ids_that(self, status: Status) -> List<ProbeId> {
-  ids: List<ProbeId> = List.filled_by(@probes.size, id => id)
-  ids.filter(id => @statuses[id] == status)
+  @ids().filter(id => @statuses[id] == status)
 }
 
 fn World.probes_that(self, status: Status) -> List<Probe> {
