@@ -3,9 +3,9 @@
 ## Open questions
 - Does "could prove a link broken" cover a long shot, whose proof needs a result that no smallest
   explanation gives? When a shared link dies, each office's probe of its own link is one. If they
-  all came first, fifty would be run before the probe that narrows the fault down. So for now they
-  only do while a fault has no more of them than its widest failure has suspects, leaving out
-  failures that have all of another's.
+  all came first, fifty would be run before the probe that narrows the fault down. So for now, long
+  shots come first unless a fault has more than a path's worth of them, which is the most suspects
+  that any one of its clues has.
 
 ## Rules that must always hold
 1. A link on a successful path is never blamed for that same round. That's about the reports that

@@ -204,6 +204,7 @@ fn Agent.picks(self, edit plans: Plans) -> List<ProbeId> {
   prospects = @prospects(plans.topology)
   if @recheck is not none
       and not planner.has_options(plans.topology.probes, @ledger.statuses, prospects) {
+    // The planner would have picked nothing either.
     proof planner.picks_need_options(plans.topology.probes, @ledger.statuses, prospects)
     return []
   }

@@ -109,7 +109,7 @@ test "it gossips to every peer before it repeats one" {
   expect alone.next_peers() == []
 }
 
-test "sharing plans, and only after news or a deadline, asks for what planning afresh always would" (
+test "shared plans, made only for news or a deadline, ask for what new ones in every tick would" (
   seed: Int,
 ) {
   var rng = random.new(seed)

@@ -3,7 +3,7 @@
 # run until the round ends, and the agents keep getting news to plan by.
 set -eu
 
-# There are 200 services. The argument is how many spares each office has, to those it doesn't check.
+# The argument is how many spares each office has, to those of 200 services that it doesn't check.
 offices() {
   awk -v spares="$1" 'BEGIN {
     print "link core edge"
