@@ -200,16 +200,7 @@ fn Agent.picks(self, edit plans: Plans) -> List<ProbeId> {
     result == best
   }
 
-  // With rechecks, there can be news in every tick, long after the last useful probe has run.
-  prospects = @prospects(plans.topology)
-  if @recheck is not none
-      and not planner.has_options(plans.topology.probes, @ledger.statuses, prospects) {
-    // The planner would have picked nothing either.
-    proof planner.picks_need_options(plans.topology.probes, @ledger.statuses, prospects)
-    return []
-  }
-
-  plans.picks(@ledger.statuses, prospects)
+  plans.picks(@ledger.statuses, @prospects(plans.topology))
 }
 
 // Gives each new request a deadline, forgets those that were met, and returns the next to come.

@@ -116,7 +116,7 @@ test "shared plans, made only for news or a deadline, ask for what new ones in e
   topology = random_topology(each(Shape.all), edit rng)
   recheck: Interval? = each(none, 5)
   var agents = List.filled_by(topology.agents.size, id => agent(id, topology, recheck))
-  var shared_plans = Plans(topology)
+  var shared_plans = Plans(topology, recheck is not none)
   for tick in 0..4 * patience {
     // Gossip is scarce, and agents are often slow to run their probes, so many deadlines pass.
     gossip = copy agents[rng.below(agents.size)].ledger

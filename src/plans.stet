@@ -11,6 +11,7 @@ data Situation { statuses: List<Status>, prospects: List<Prospect> }
 
 pub type Plans {
   pub readonly topology: read Topology,
+  has_rechecks: Bool,
   known: Map<Situation, List<ProbeId>> = Map(),
 }
   claim every situation, picks in @known {
@@ -19,7 +20,9 @@ pub type Plans {
       and picks == work_out(@topology.probes, situation.statuses, situation.prospects)
   }
 
-pub fn Plans.new(topology: Topology) -> Plans { Plans { topology } }
+pub fn Plans.new(topology: Topology, has_rechecks: Bool = false) -> Plans {
+  Plans { topology, has_rechecks }
+}
 
 pub fn Plans.picks(edit self, statuses: [Status], take prospects: List<Prospect>) -> List<ProbeId> {
   require statuses.size == @topology.probes.size, prospects.size == statuses.size
@@ -29,9 +32,19 @@ pub fn Plans.picks(edit self, statuses: [Status], take prospects: List<Prospect>
   situation = Situation { statuses, prospects }
   if @known.get(situation) is some(picks) { return picks }
 
+  // With rechecks, there can be news in every tick, long after the last useful probe has run.
+  probes = @topology.probes
+  picks: List<ProbeId> = if @has_rechecks
+      and not planner.has_options(probes, statuses, situation.prospects) {
+    // The planner would have picked nothing either.
+    proof planner.picks_need_options(probes, statuses, situation.prospects)
+    []
+  } else {
+    work_out(probes, statuses, situation.prospects)
+  }
+
   // Agents move on from a situation within a few ticks, so there's no call to keep more of them.
   if @known.size >= @topology.agents.size { @known.clear() }
-  picks = work_out(@topology.probes, situation.statuses, situation.prospects)
   @known[situation] = picks
   picks
 }

@@ -158,7 +158,8 @@ pub fn Simulation.run_round(edit self, conditions: Conditions) -> Round {
   claim @recheck == old @recheck
 
   @round += 1
-  var agents = List<Agent>(), record = Record {}, plans = Plans(@topology)
+  has_rechecks = @recheck is not none
+  var agents = List<Agent>(), record = Record {}, plans = Plans(@topology, has_rechecks)
   for id in 0..@topology.agents.size {
     agents.push(Agent(@topology, id, @round, @recheck, edit @rng))
   }
@@ -170,7 +171,6 @@ pub fn Simulation.run_round(edit self, conditions: Conditions) -> Round {
   final_damage = conditions.at(@length - 1)
   stopped = agents.map(agent => agent.id).filter(id => final_damage.is_stopped(id))
   agents.retain(agent => not final_damage.is_stopped(agent.id))
-  has_rechecks = @recheck is not none
   Round { number: @round, conditions, has_rechecks, record, running: agents, stopped }
 }
 
