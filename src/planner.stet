@@ -135,6 +135,8 @@ pub fn next_probes(probes: [Probe], found: Evidence, prospects: [Prospect]) -> L
   }
 
   // There can be thousands of spares, so they're only looked into for a fault that's ready for one.
+  if busy.size == clusters.size { return [] }
+
   ready = probes_that_are(:available, prospects).filter(id => {
     not probes[id].links.any(link => cluster_of.get(link) is some(cluster) and busy.has(cluster))
   })
