@@ -216,8 +216,9 @@ slowest such round that was tried took 40 to 55 seconds. Gossip that's on its wa
 that size about 1 MB for each tick of `delay`, and up to 17 MB with `--recheck`.
 
 If spares are run for one fault until such a round ends, it takes up to about three times as long as
-with none (test/spares.sh). It's slower if that goes on for several large faults at once, since few
-agents then know just the same: two took five times as long, and ten took 35 seconds.
+with none, or four with `--recheck` (test/spares.sh). It's slower if that goes on for several large
+faults at once, since few agents then know just the same: two took five times as long, and ten took
+35 seconds.
 
 ## The code
 

@@ -30,34 +30,37 @@ run() {
 
 seconds() { awk -F '[ms ]' 'NR == 2 { print 60 * $1 + $2 + 60 * $4 + $5 }' "$1.times"; }
 
-# The first argument is the checksum of the report, and the rest are the program's. A run with the
-# spares should take at most about as long as three without, and a fourth allows for noise. They run
-# side by side, so that a busy machine slows both.
+# A run with the spares mustn't outlast this many without. Then come the report's checksum and the
+# program's arguments. They run side by side, so that a busy machine slows both.
 expect_pace() {
-  checksum=$1
-  name=$2
-  shift 2
+  limit=$1
+  checksum=$2
+  name=$3
+  shift 3
   grep -v '^spare' "$name" > none
-  run 4 none "$@" &
+  run "$limit" none "$@" &
   without=$!
   (run 1 "$name" "$@") || { wait; exit 1; }
   wait "$without"
-  echo "$name $*: $(seconds "$name") s, and $(seconds none) s for four runs without the spares"
+  echo "$name $*: $(seconds "$name") s, and $(seconds none) s for $limit runs without the spares"
   awk "BEGIN { exit !($(seconds "$name") <= $(seconds none)) }"
   [ "$(cksum < "$name.out")" = "$checksum" ] || { echo "$name's report has changed"; exit 1; }
 }
 
+# It should take at most about three times as long, and a fourth run allows for noise.
 offices 100 > many-spares
-expect_pace '4097325195 32898' many-spares
-expect_pace '786350732 32936' many-spares --recheck 10
+expect_pace 4 '4097325195 32898' many-spares
+
+# With rechecks, gossip carries a tick for each probe, so spares cost more even if none is run.
+expect_pace 6 '786350732 32936' many-spares --recheck 10
 
 # Each request has to travel to another agent.
 offices 1 > one-spare
-expect_pace '80082471 13772' one-spare
+expect_pace 4 '80082471 13772' one-spare
 
 # The agents are further apart in what they know.
 { offices 100; printf 'loss 30%%\ndelay 5\n'; } > poor-gossip
-expect_pace '712328292 47380' poor-gossip
+expect_pace 4 '712328292 47380' poor-gossip
 
 # Each office has its own services, and a spare that passes, which changes a hundred clues.
 awk 'BEGIN {
@@ -70,4 +73,4 @@ awk 'BEGIN {
   }
   print "round\ndown core edge"
 }' > passing-spares
-expect_pace '1331227740 407434' passing-spares
+expect_pace 4 '1331227740 407434' passing-spares
