@@ -1,4 +1,4 @@
-import ./networks { Shape, random_topology }
+import ./test_helpers/random_networks { Shape, random_topology }
 import ./topology { Probe }
 
 // Agent 0's check crosses four links. Agent 1 has the best spare probe and a worse one, and agent 2

@@ -1,4 +1,4 @@
-import ./worlds { probes_over }
+import ./test_helpers/worlds { probes_over }
 
 test "an outage includes its first tick, but not the one that it lasts until" {
   conditions = Conditions { outages: [Outage { trouble: :down(0), from: 2, until: 4 }] }

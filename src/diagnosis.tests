@@ -1,4 +1,4 @@
-import ./worlds { World, probes_over }
+import ./test_helpers/worlds { World, probes_over }
 
 // Every set of links that the diagnosis offers: one explanation of each fault, and one link of each
 // of its groups.

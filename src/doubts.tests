@@ -1,6 +1,6 @@
 import ./diagnosis
 import ./ledger { Status }
-import ./worlds { World, is_cut, probes_over }
+import ./test_helpers/worlds { World, is_cut, probes_over }
 
 // The first probes have failed, and the last has this prospect. Returns the first fault's doubts.
 fn doubts_after(failed: [List<LinkId>], last: List<LinkId>, prospect: Prospect) -> Doubts {

@@ -1,4 +1,4 @@
-import ./worlds { probes_over }
+import ./test_helpers/worlds { probes_over }
 
 test "a successful path clears its links" {
   evidence = gather(probes_over([[0, 1, 2], [0, 3]]), [:failed, :passed])

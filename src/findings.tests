@@ -1,8 +1,8 @@
 import random
 import ./damage { Tick }
-import ./printout { Printout }
+import ./test_helpers/printout { Printout }
 import ./topology { Link, Probe, ProbeId }
-import ./worlds { World, is_cut, probes_over }
+import ./test_helpers/worlds { World, is_cut, probes_over }
 
 // Link n is named hub~n.
 fn star(probes: [Probe], size: Size) -> Topology {

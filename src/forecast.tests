@@ -1,5 +1,5 @@
 import ./ledger { Status }
-import ./worlds { probes_over }
+import ./test_helpers/worlds { probes_over }
 
 // Link 0 would explain all three failures, and link 9 has been cleared. The only spare probe has
 // this path.

@@ -1,5 +1,7 @@
 import ./damage { Outage }
-import ./networks { Shape, far_end, random_links, random_topology, touches, with_dead }
+import ./test_helpers/random_networks {
+  Shape, far_end, random_links, random_topology, touches, with_dead,
+}
 import ./topology { Link, LinkId, SiteId }
 
 // A triangle of agents, and a fourth with no link to them.

@@ -1,6 +1,6 @@
 import random
 import ./ledger { Status }
-import ./worlds { World, is_cut, probes_over }
+import ./test_helpers/worlds { World, is_cut, probes_over }
 
 // The first probes have failed, and the rest have these prospects.
 fn plan(failed: [List<LinkId>], others: [(List<LinkId>, Prospect)]) -> List<ProbeId> {

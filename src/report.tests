@@ -1,6 +1,8 @@
 import random
-import ./networks { Shape, random_chaos, random_links, random_topology, with_dead }
-import ./printout { Printout, unwrapped }
+import ./test_helpers/random_networks {
+  Shape, random_chaos, random_links, random_topology, with_dead,
+}
+import ./test_helpers/printout { Printout, unwrapped }
 import ./simulation { Simulation }
 import ./topology { AgentId, Link, LinkId, Probe, ProbeId, SiteId }
 

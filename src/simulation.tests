@@ -2,7 +2,9 @@ import ./diagnosis { diagnose }
 import ./evidence
 import ./faults
 import ./ledger { Ledger, Status }
-import ./networks { Shape, random_chaos, random_links, random_topology, with_dead }
+import ./test_helpers/random_networks {
+  Shape, random_chaos, random_links, random_topology, with_dead,
+}
 import ./planner
 import ./scenario
 import ./topology { LinkId }

@@ -1,6 +1,6 @@
 // Helpers for tests: reads a full diagnosis back from its words, so that a test can check what a
 // user sees. A line or a name that it doesn't know is a panic.
-import ./topology { LinkId, ProbeId, SiteId, Topology }
+import ../topology { LinkId, ProbeId, SiteId, Topology }
 
 pub data PrintedFault {
   is_certain: Bool,                        // "Broken", and not just "Likely broken"

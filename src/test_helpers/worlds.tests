@@ -1,7 +1,7 @@
 // Helpers for tests: small worlds, and a slow model that tries every set of broken links in them.
 import random
-import ./ledger { Status }
-import ./topology { LinkId, Probe, ProbeId }
+import ../ledger { Status }
+import ../topology { LinkId, Probe, ProbeId }
 
 const link_count = 8
 

@@ -1,7 +1,7 @@
 // Helpers for tests: random networks, and random things to go wrong with them.
 import random
-import ./damage { Conditions, Outage, Trouble }
-import ./topology { Link, LinkId, Probe, SiteId, Topology }
+import ../damage { Conditions, Outage, Trouble }
+import ../topology { Link, LinkId, Probe, SiteId, Topology }
 
 const site_count = 10
 
