@@ -3,6 +3,8 @@
 # run until the round ends, and the agents keep getting news to plan by.
 set -eu
 
+expected=$(dirname "$0")/expected
+
 # The argument is how many spares each office has, to those of 200 services that it doesn't check.
 offices() {
   awk -v spares="$1" 'BEGIN {
@@ -30,13 +32,12 @@ run() {
 
 seconds() { awk -F '[ms ]' 'NR == 2 { print 60 * $1 + $2 + 60 * $4 + $5 }' "$1.times"; }
 
-# A run with the spares mustn't outlast this many without. Then come the report's checksum and the
-# program's arguments. They run side by side, so that a busy machine slows both.
+# A run with the spares mustn't outlast this many without. They run side by side, so that a busy
+# machine slows both. Then come the scenario, whose report is in expected/, and any options.
 expect_pace() {
   limit=$1
-  checksum=$2
-  name=$3
-  shift 3
+  name=$2
+  shift 2
   grep -v '^spare' "$name" > none
   run "$limit" none "$@" &
   without=$!
@@ -44,23 +45,24 @@ expect_pace() {
   wait "$without"
   echo "$name $*: $(seconds "$name") s, and $(seconds none) s for $limit runs without the spares"
   awk "BEGIN { exit !($(seconds "$name") <= $(seconds none)) }"
-  [ "$(cksum < "$name.out")" = "$checksum" ] || { echo "$name's report has changed"; exit 1; }
+  awk -f "$expected/unfold.awk" "$expected/$name.txt" | diff - "$name.out"
 }
 
 # It should take at most about three times as long, and a fourth run allows for noise.
 offices 100 > many-spares
-expect_pace 4 '4097325195 32898' many-spares
+expect_pace 4 many-spares
 
 # With rechecks, gossip carries a tick for each probe, so spares cost more even if none is run.
-expect_pace 6 '786350732 32936' many-spares --recheck 10
+offices 100 > rechecked-spares
+expect_pace 6 rechecked-spares --recheck 10
 
 # Each request has to travel to another agent.
 offices 1 > one-spare
-expect_pace 4 '80082471 13772' one-spare
+expect_pace 4 one-spare
 
 # The agents are further apart in what they know.
 { offices 100; printf 'loss 30%%\ndelay 5\n'; } > poor-gossip
-expect_pace 4 '712328292 47380' poor-gossip
+expect_pace 4 poor-gossip
 
 # Each office has its own services, and a spare that passes, which changes a hundred clues.
 awk 'BEGIN {
@@ -73,4 +75,4 @@ awk 'BEGIN {
   }
   print "round\ndown core edge"
 }' > passing-spares
-expect_pace 4 '1331227740 407434' passing-spares
+expect_pace 4 passing-spares
