@@ -6,8 +6,9 @@
 // runs its due probes and rechecks, lets it plan, and sends its ledger to its next peers.
 import random
 import ./damage { Tick }
+import ./knowledge { Prospect }
 import ./ledger { Ledger, Stamp, Status, same_results }
-import ./planner { Prospect }
+import ./planner
 import ./plans { Plans, work_out }
 import ./topology { AgentId, ProbeId, Topology }
 

@@ -2,7 +2,7 @@
 import ./crossings { Crossings }
 import ./evidence { Clue, holds_a_clue }
 import ./faults { Fault }
-import ./planner { Prospect }
+import ./knowledge { Prospect }
 import ./topology { LinkId, Probe, ProbeId }
 
 pub data Doubts {
@@ -81,7 +81,7 @@ pub fn Survey.new(clues: [Clue], probes: [Probe], prospects: [Prospect]) -> Surv
   require prospects.size == probes.size
   claim result.is_of(clues, probes, prospects)
 
-  index = planner.index_clues(clues)
+  index = evidence.index_clues(clues)
   hopeful: List<List<LinkId>> =
     probes.map(probe => if index.find_within(probe.links) is none { probe.links } else { [] })
   usable: List<List<LinkId>> = List.filled_by(

@@ -157,6 +157,16 @@ pub fn gather(probes: [Probe], statuses: [Status]) -> Evidence {
   Evidence { cleared_by, clues, contradictions }
 }
 
+// For finding a clue whose suspects all lie on a path.
+pub fn index_clues(clues: [Clue]) -> subsets.Index {
+  claim result.sets.size == clues.size
+  claim every at in 0..clues.size { result.sets[at] == clues[at].suspects }
+
+  var index = subsets.Index()
+  for clue in clues { index.add(clue.suspects) }
+  index
+}
+
 // Maps each link on a successful path to one of the probes that cleared it.
 pub fn clear_links(probes: [Probe], statuses: [Status]) -> Map<LinkId, ProbeId> {
   require statuses.size == probes.size

@@ -1,7 +1,7 @@
 // Puts one agent's diagnosis into words.
+import ./knowledge { Prospect }
 import ./ledger { Stamp, Status }
 import ./page { Detail, Page }
-import ./planner { Prospect }
 import ./statements { Account, Bets, Statement, Verdict }
 import ./topology { LinkId, Topology }
 

@@ -1,8 +1,8 @@
 import random
 import ./damage { Tick }
 import ./test_helpers/printout { Printout }
-import ./topology { Link, Probe, ProbeId }
 import ./test_helpers/worlds { World, is_cut, probes_over }
+import ./topology { Link, Probe, ProbeId }
 
 // Link n is named hub~n.
 fn star(probes: [Probe], size: Size) -> Topology {

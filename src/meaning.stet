@@ -6,8 +6,8 @@ import ./evidence {
   crosses, has_failed, has_passed, holds_a_break, is_on_passed_path, is_true_contradiction,
 }
 import ./impact { Impact }
+import ./knowledge { Prospect }
 import ./ledger { Stamp, Status }
-import ./planner { Prospect }
 import ./statements { Account, Statement, Verdict }
 import ./topology { LinkId, Probe, ProbeId, SiteId }
 

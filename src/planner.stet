@@ -2,16 +2,9 @@
 import ./evidence { Clue, Evidence, crosses, has_failed, holds_a_break, is_on_passed_path }
 import ./faults { Fault }
 import ./forecast { Forecast, Promise }
+import ./knowledge { Prospect }
 import ./ledger { Status }
-import ./subsets
 import ./topology { LinkId, Probe, ProbeId }
-
-// Whether an agent can hope for a probe's report.
-pub type Prospect =
-  | available  // It hasn't been asked for, and its owner seems to be answering.
-  | awaited    // Its report, or first word from its owner, is expected and isn't overdue.
-  | out_of_reach
-  | reported
 
 // A probe is telling if it crosses a suspect, so that it may fail, and leaves out a suspect of
 // every clue, so that it may pass.
@@ -92,7 +85,7 @@ pub fn telling_probes(
   if among.is_empty() { return [] }
 
   suspect_set = Set.of(suspects)
-  index = index_clues(clues)
+  index = evidence.index_clues(clues)
   var telling = List<ProbeId>()
   for id in among {
     links = probes[id].links
@@ -102,15 +95,6 @@ pub fn telling_probes(
   }
 
   telling
-}
-
-pub fn index_clues(clues: [Clue]) -> subsets.Index {
-  claim result.sets.size == clues.size
-  claim every at in 0..clues.size { result.sets[at] == clues[at].suspects }
-
-  var index = subsets.Index()
-  for clue in clues { index.add(clue.suspects) }
-  index
 }
 
 // Returns the most telling probes, best first. Each fault has one probe under way at a time, since

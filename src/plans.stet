@@ -2,8 +2,9 @@
 // every agent has news in every tick, but it's the same news, and so they'd all pick the same
 // probes. An agent only gets the answer that its own reports lead to, so it learns nothing here.
 import ./evidence
+import ./knowledge { Prospect }
 import ./ledger { Status }
-import ./planner { Prospect }
+import ./planner
 import ./topology { Probe, ProbeId, Topology }
 
 // All that an agent's picks depend on, besides the map.

@@ -1,9 +1,9 @@
 import random
+import ./simulation { Simulation }
+import ./test_helpers/printout { Printout, unwrapped }
 import ./test_helpers/random_networks {
   Shape, random_chaos, random_links, random_topology, with_dead,
 }
-import ./test_helpers/printout { Printout, unwrapped }
-import ./simulation { Simulation }
 import ./topology { AgentId, Link, LinkId, Probe, ProbeId, SiteId }
 
 data Section { is_partial: Bool, agents: List<AgentId>, printed: Printout }

@@ -1,12 +1,13 @@
 import ./diagnosis { diagnose }
 import ./evidence
 import ./faults
+import ./knowledge { Prospect }
 import ./ledger { Ledger, Status }
+import ./planner
+import ./scenario
 import ./test_helpers/random_networks {
   Shape, random_chaos, random_links, random_topology, with_dead,
 }
-import ./planner
-import ./scenario
 import ./topology { LinkId }
 
 fn play(text: Str, length: RoundLength = 60) -> List<Round> {
@@ -225,7 +226,7 @@ test "under steady damage, agents in touch agree, finish probing and blame no wo
     for id, prospect in agent.prospects(topology) {
       is_in_touch = pieces[topology.probes[id].owner] == pieces[agent.id]
       if statuses[id] is :passed | :failed { continue }
-      expect prospect == if is_in_touch { planner.Prospect.available } else { :out_of_reach }
+      expect prospect == if is_in_touch { Prospect.available } else { :out_of_reach }
     }
 
     clues = evidence.gather(topology.probes, statuses).clues

@@ -10,9 +10,9 @@ import ./doubts
 import ./evidence { Clue, Contradiction, is_true_clue, say_it_all }
 import ./faults { Fault, is_explained }
 import ./impact { Impact }
+import ./knowledge { Prospect }
 import ./ledger { Stamp, Status }
 import ./meaning
-import ./planner { Prospect }
 import ./topology { LinkId, Probe, ProbeId, SiteId }
 
 // The rest are counted, and their links are listed as other suspects.
