@@ -1,14 +1,11 @@
 import ./diagnosis
-import ./ledger { Status }
-import ./test_helpers/worlds { World, is_cut, probes_over }
+import ./test_helpers/worlds { World, after_failures, is_cut }
 
 // The first probes have failed, and the last has this prospect. Returns the first fault's doubts.
 fn doubts_after(failed: [List<LinkId>], last: List<LinkId>, prospect: Prospect) -> Doubts {
-  probes = probes_over(failed + [last])
-  statuses = List.filled(failed.size, Status.failed) + [:unasked]
-  prospects = List.filled(failed.size, Prospect.reported) + [prospect]
-  found = diagnosis.diagnose(probes, statuses).faults
-  doubts_of(found[0], found, probes, prospects)
+  (world, prospects) = after_failures(failed, [(last, prospect)])
+  found = diagnosis.diagnose(world.probes, world.statuses).faults
+  doubts_of(found[0], found, world.probes, prospects)
 }
 
 fn doubts_of(fault: Fault, found: [Fault], probes: [Probe], prospects: [Prospect]) -> Doubts {
@@ -41,14 +38,8 @@ test "swapping a broken link for a lookalike changes no result that the agent co
 ) {
   world = World(seed)
   found = diagnosis.diagnose(world.probes, world.statuses).faults
-  prospects = world.statuses.map(status => match status {
-    :unasked => Prospect.available
-    :requested => :out_of_reach
-    :passed | :failed => :reported
-  })
-
-  visible =
-    List.filled_by(prospects.size, id => id).filter(id => prospects[id] is not :out_of_reach)
+  prospects = world.prospects()
+  visible = world.ids().filter(id => prospects[id] is not :out_of_reach)
   explanations = world.minimal_explanations()
 
   for fault in found {

@@ -1,7 +1,7 @@
 import random
 import ./damage { Tick }
 import ./test_helpers/printout { Printout }
-import ./test_helpers/worlds { World, is_cut, probes_over }
+import ./test_helpers/worlds { World, is_cut }
 import ./topology { Link, Probe, ProbeId }
 
 // Link n is named hub~n.
@@ -20,14 +20,8 @@ fn lines_for(
   detail: Detail = :full,
   stamps: [Stamp] = [],
 ) -> List<Text> {
-  topology = star(probes_over(results.map(result => result.0)), 200)
-  prospects = results.map(result => match result.1 {
-    :unasked => unasked
-    :requested => :out_of_reach
-    :passed | :failed => :reported
-  })
-
-  describe(topology, results.map(result => result.1), stamps, prospects, detail)
+  world = World.of(results)
+  describe(star(world.probes, 200), world.statuses, stamps, world.prospects(unasked), detail)
     .lines()
     .map(line => "{line.trim()}")
 }
@@ -193,12 +187,8 @@ test "a tangle that's too hard to search still gets an explanation, with a warni
 // Each probe that has no report gets a prospect at random.
 fn printed_for(world: World, seed: Int, stamps: [Stamp] = []) -> (Printout, List<Prospect>) {
   var rng = random.new(~seed)
-  prospects = world.statuses.map(status => if status is :passed | :failed {
-    Prospect.reported
-  } else {
-    [Prospect.available, :awaited, :out_of_reach, :out_of_reach][rng.below(4)]
-  })
-
+  hopes = [Prospect.available, :awaited, :out_of_reach, :out_of_reach]
+  prospects = world.prospects_by(_ => hopes[rng.below(hopes.size)])
   topology = star(world.probes, 8)
   (Printout(describe(topology, world.statuses, stamps, prospects, :full), topology), prospects)
 }
@@ -311,13 +301,8 @@ test "ten thousand failures through one link leave no doubt that it's the smalle
     [1 + office, 101 + office / 10, 0, 111 + service / 10, 121 + service]
   })
 
-  text = describe(
-    star(probes_over(paths), 221),
-    List.filled(paths.size, Status.failed),
-    [],
-    List.filled(paths.size, Prospect.reported),
-    :brief,
-  )
+  world = World.of(paths.map(path => (path, Status.failed)))
+  text = describe(star(world.probes, 221), world.statuses, [], world.prospects(), :brief)
   expect text.contains("Likely broken: hub~0\n")
   expect not text.contains("cut short")
 }

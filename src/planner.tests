@@ -1,13 +1,10 @@
 import random
-import ./ledger { Status }
-import ./test_helpers/worlds { World, is_cut, probes_over }
+import ./test_helpers/worlds { World, after_failures, is_cut, probes_over }
 
 // The first probes have failed, and the rest have these prospects.
 fn plan(failed: [List<LinkId>], others: [(List<LinkId>, Prospect)]) -> List<ProbeId> {
-  probes = probes_over(failed + others.map(other => other.0))
-  statuses = List.filled(failed.size, Status.failed) + List.filled(others.size, Status.unasked)
-  prospects = List.filled(failed.size, Prospect.reported) + others.map(other => other.1)
-  next_probes(probes, evidence.gather(probes, statuses), prospects)
+  (world, prospects) = after_failures(failed, others)
+  next_probes(world.probes, evidence.gather(world.probes, world.statuses), prospects)
 }
 
 test "it asks for the probe that halves the suspects" {
@@ -58,10 +55,6 @@ test "it works on the clue that the probes in reach could settle" {
   ) == [4]
 }
 
-fn all_in_reach(statuses: [Status]) -> List<Prospect> {
-  statuses.map(status => if status is :passed | :failed { Prospect.reported } else { :available })
-}
-
 fn splits(probe: Probe, explanations: [List<LinkId>]) -> Int {
   cut = explanations.count(down => is_cut(probe, down))
   min(cut, explanations.size - cut)
@@ -78,7 +71,7 @@ test "a probe is telling just when two explanations disagree about its result" (
 test "no probe splits the smallest explanations more evenly than the first choice" (seed: Int) {
   world = World(seed)
   found = evidence.gather(world.probes, world.statuses)
-  chosen = next_probes(world.probes, found, all_in_reach(world.statuses))
+  chosen = next_probes(world.probes, found, world.prospects(requested: :available))
   expect chosen.is_empty()
     == telling_probes(world.ids(), world.probes, faults.suspects_of(found.clues), found.clues)
       .is_empty()
@@ -115,7 +108,8 @@ test "of the probes that are nearest to even, one that could prove a link broken
   for variation in 0..20 {
     world = World(seed +% variation)
     found = evidence.gather(world.probes, world.statuses)
-    first = next_probes(world.probes, found, all_in_reach(world.statuses)).first() else continue
+    first =
+      next_probes(world.probes, found, world.prospects(requested: :available)).first() else continue
     (possible, smallest) = (world.minimal_explanations(), world.smallest_explanations())
     provers = world.ids().filter(id => {
       splits(world.probes[id], possible) > 0
@@ -198,23 +192,25 @@ test "however many checks a dead link fails, a path's worth of probes finds what
   results = probes.map(probe => if is_cut(probe, [dead]) { Status.failed } else { :passed })
   [culprits] = suspects_after(probes, results) else return
 
-  var statuses = results[..checks.size] + List.filled(spares.size, Status.unasked)
-  for _ in 0..longest_path {
-    found = evidence.gather(probes, statuses)
-    for id in next_probes(probes, found, all_in_reach(statuses)) { statuses[id] = results[id] }
+  var world = World {
+    probes,
+    statuses: results[..checks.size] + List.filled(spares.size, Status.unasked),
   }
 
-  expect suspects_after(probes, statuses) == [culprits]
+  for _ in 0..longest_path {
+    found = evidence.gather(probes, world.statuses)
+    for id in next_probes(probes, found, world.prospects()) { world.statuses[id] = results[id] }
+  }
+
+  expect suspects_after(probes, world.statuses) == [culprits]
 }
 
 test "there are options just when an available probe crosses an uncleared link of a failed path" (
   seed: Int,
 ) {
   world = World(seed)
-  prospects =
-    world.statuses.map(status => if status is :unasked { Prospect.available } else { :reported })
   failed = world.ids_that(:failed)
   doubted = world.uncleared().filter(link => failed.any(id => is_cut(world.probes[id], [link])))
-  expect has_options(world.probes, world.statuses, prospects)
+  expect has_options(world.probes, world.statuses, world.prospects())
     == world.ids_that(:unasked).any(id => is_cut(world.probes[id], doubted))
 }

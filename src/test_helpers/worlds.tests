@@ -1,5 +1,6 @@
 // Helpers for tests: small worlds, and a slow model that tries every set of broken links in them.
 import random
+import ../knowledge { Prospect }
 import ../ledger { Status }
 import ../topology { LinkId, Probe, ProbeId }
 
@@ -33,6 +34,38 @@ pub fn World.new(seed: Int) -> World {
   })
 
   World { probes, statuses }
+}
+
+// Each probe has its path and its status.
+pub fn World.of(results: [(List<LinkId>, Status)]) -> World {
+  World {
+    probes: probes_over(results.map(result => result.0)),
+    statuses: results.map(result => result.1),
+  }
+}
+
+// The first probes have failed, and the rest haven't been asked for and have these prospects.
+pub fn after_failures(
+  failed: [List<LinkId>],
+  others: [(List<LinkId>, Prospect)],
+) -> (World, List<Prospect>) {
+  world = World.of(
+    failed.map(path => (path, Status.failed)) + others.map(other => (other.0, Status.unasked))
+  )
+  (world, world.prospects_by(id => others[id - failed.size].1))
+}
+
+// `hope` gives the prospect of each probe that has no report.
+pub fn World.prospects_by(self, hope: fn(ProbeId) -> Prospect) -> List<Prospect> {
+  @ids().map(id => if @statuses[id] is :passed | :failed { Prospect.reported } else { hope(id) })
+}
+
+pub fn World.prospects(
+  self,
+  unasked: Prospect = :available,
+  requested: Prospect = :out_of_reach,
+) -> List<Prospect> {
+  @prospects_by(id => if @statuses[id] is :unasked { unasked } else { requested })
 }
 
 pub fn is_cut(probe: Probe, down: [LinkId]) -> Bool { probe.links.any(link => down.has(link)) }
