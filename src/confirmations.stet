@@ -1,8 +1,8 @@
 // Finds the failures that a recheck has confirmed. A pass that's newer than a failure may have
 // cleared the very link that caused it, and would leave the blame on the rest of its path.
-import ./crossings { Crossings }
 import ./damage { Conditions, Tick }
 import ./evidence { crosses, has_failed, has_passed, is_on_passed_path }
+import ./holders { Holders }
 import ./ledger { Stamp, Status }
 import ./topology { LinkId, Probe }
 
@@ -66,7 +66,7 @@ pub proof fn keeps_its_cause(
 
 // It's worked out once for a diagnosis, which can have thousands of faults.
 pub type Confirmations {
-  uncleared: Crossings,  // the uncleared links by probe, and none unless its failure is confirmed
+  uncleared: Holders,  // the uncleared links by probe, and none unless its failure is confirmed
 }
 
 pub spec fn Confirmations.is_of(
@@ -75,9 +75,9 @@ pub spec fn Confirmations.is_of(
   statuses: [Status],
   stamps: [Stamp],
 ) -> Bool {
-  @uncleared.paths.size == probes.size and every id in 0..probes.size {
+  @uncleared.sets.size == probes.size and every id in 0..probes.size {
     every link: LinkId {
-      @uncleared.paths[id].has(link)
+      @uncleared.sets[id].has(link)
         == (is_confirmed(probes, statuses, stamps, id) and is_uncleared(probes, statuses, id, link))
     }
   }
@@ -96,7 +96,7 @@ pub fn Confirmations.new(probes: [Probe], statuses: [Status], stamps: [Stamp]) -
     if stands { links.filter(link => not last_pass.has(link)) } else { [] }
   })
 
-  Confirmations { uncleared: Crossings(uncleared) }
+  Confirmations { uncleared: Holders(uncleared) }
 }
 
 // Maps each link on a successful path to the latest tick in which one crossed it.
@@ -129,12 +129,12 @@ fn last_passes(probes: [Probe], statuses: [Status], stamps: [Stamp]) -> Map<Link
 // Whether some confirmed failure has just these as its uncleared links.
 pub fn Confirmations.confirm(self, links: [LinkId]) -> Bool {
   claim result
-    == (links.size > 0 and any path in @uncleared.paths {
+    == (links.size > 0 and any path in @uncleared.sets {
       every link: LinkId { path.has(link) == links.has(link) }
     })
 
   @uncleared.of_any(links).any(id => {
-    path = @uncleared.paths[id]
+    path = @uncleared.sets[id]
     path.all(link => links.has(link)) and links.all(link => path.has(link))
   })
 }

@@ -1,6 +1,6 @@
 // Finds the smallest covers of some sets. A cover has at least one item of every set, so if the
 // sets are the suspects of failed probes, it's an explanation of them all.
-import ./crossings { Crossings }
+import ./holders { Holders }
 
 // The problem is NP-hard, and an agent has to answer within its round. So after looking at this
 // many items, the search settles for what it has, and says so.
@@ -147,7 +147,7 @@ fn greedy_cover(sets: [List<Size>]) -> List<Size> {
 fn without_spares(cover: [Size], sets: [List<Size>]) -> List<Size> {
   claim if is_cover(cover, sets) { is_cover(result, sets) }
 
-  holders = Crossings(sets)
+  by_item = Holders(sets)
   var kept = Set.of(cover)
   for spare in cover {
     invariant every item in kept { cover.has(item) }
@@ -157,7 +157,7 @@ fn without_spares(cover: [Size], sets: [List<Size>]) -> List<Size> {
       }
     }
 
-    if holders.of(spare).all(at => sets[at].any(item => item != spare and kept.has(item))) {
+    if by_item.of(spare).all(at => sets[at].any(item => item != spare and kept.has(item))) {
       _ = kept.swap_remove(spare)
     }
   }

@@ -1,7 +1,7 @@
 // What a diagnosis leaves open, and whether any probe could still settle it.
-import ./crossings { Crossings }
 import ./evidence { Clue, holds_a_clue }
 import ./faults { Fault }
+import ./holders { Holders }
 import ./knowledge { Prospect }
 import ./topology { LinkId, Probe, ProbeId }
 
@@ -57,21 +57,21 @@ pub spec fn lists_alike(
 // The paths of the probes that may pass, by probe, with the others' left empty. It's worked out
 // once for a diagnosis, which can have thousands of faults.
 pub type Survey {
-  hopeful: Crossings,
-  usable: Crossings,  // only those that are available or awaited
+  hopeful: Holders,
+  usable: Holders,  // only those that are available or awaited
 }
 
 pub spec fn Survey.is_of(self, clues: [Clue], probes: [Probe], prospects: [Prospect]) -> Bool {
-  @hopeful.paths.size == probes.size
-    and @usable.paths.size == probes.size
+  @hopeful.sets.size == probes.size
+    and @usable.sets.size == probes.size
     and every id in 0..probes.size {
       may_pass = not holds_a_clue(clues, probes[id].links)
       is_usable = may_pass and prospects.get(id) is some(:available | :awaited)
-      (if may_pass { @hopeful.paths[id] == probes[id].links } else { @hopeful.paths[id].size == 0 })
+      (if may_pass { @hopeful.sets[id] == probes[id].links } else { @hopeful.sets[id].size == 0 })
         and if is_usable {
-          @usable.paths[id] == probes[id].links
+          @usable.sets[id] == probes[id].links
         } else {
-          @usable.paths[id].size == 0
+          @usable.sets[id].size == 0
         }
     }
 }
@@ -88,7 +88,7 @@ pub fn Survey.new(clues: [Clue], probes: [Probe], prospects: [Prospect]) -> Surv
     probes.size,
     id => if prospects[id] is :available | :awaited { hopeful[id] } else { [] },
   )
-  Survey { hopeful: Crossings(hopeful), usable: Crossings(usable) }
+  Survey { hopeful: Holders(hopeful), usable: Holders(usable) }
 }
 
 // The last three are what the survey was made from, and only the claims need them.

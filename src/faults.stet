@@ -2,8 +2,8 @@
 // faults with three explanations each then take thirty lines, and not 59,049.
 import graph
 import ./covers
-import ./crossings { Crossings }
 import ./evidence { Clue }
+import ./holders { Holders }
 import ./topology { LinkId }
 
 // A position in a Fault's `groups`.
@@ -81,7 +81,7 @@ pub fn explain(clues: [Clue]) -> Fault {
   claim result.clues == clues and is_explained(result)
 
   groups = group_suspects(clues)
-  members = Crossings(groups)
+  members = Holders(groups)
   found = covers.smallest(clues.map(clue => groups_within(clue, members)))
   Fault {
     clues,
@@ -122,26 +122,26 @@ fn group_suspects(clues: [Clue]) -> List<List<LinkId>> {
 
   claim keeps_twins_together(result, clues)
 
-  Crossings(clues.map(clue => clue.suspects)).unseparated(suspects_of(clues))
+  Holders(clues.map(clue => clue.suspects)).unseparated(suspects_of(clues))
 }
 
-fn groups_within(clue: Clue, groups: Crossings) -> List<GroupId> {
+fn groups_within(clue: Clue, groups: Holders) -> List<GroupId> {
   claim every id in result {
-    id < groups.paths.size and every link in groups.paths[id] { clue.suspects.has(link) }
+    id < groups.sets.size and every link in groups.sets[id] { clue.suspects.has(link) }
   }
 
-  claim if any group in groups.paths {
+  claim if any group in groups.sets {
     group.size > 0 and every link in group { clue.suspects.has(link) }
   } {
     result.size > 0
   }
 
   touched = groups.of_any(clue.suspects)
-  prove every id in 0..groups.paths.size {
-    if groups.paths[id].size > 0 and clue.suspects.has(groups.paths[id][0]) { touched.has(id) }
+  prove every id in 0..groups.sets.size {
+    if groups.sets[id].size > 0 and clue.suspects.has(groups.sets[id][0]) { touched.has(id) }
   }
 
-  touched.filter(id => groups.paths[id].all(link => clue.suspects.has(link)))
+  touched.filter(id => groups.sets[id].all(link => clue.suspects.has(link)))
 }
 
 // The broken link, if it's the only one that could be.
