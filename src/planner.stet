@@ -4,7 +4,7 @@ import ./faults { Fault }
 import ./forecast { Forecast, Promise }
 import ./knowledge { Prospect }
 import ./ledger { Status }
-import ./topology { LinkId, Probe, ProbeId }
+import ./topology { LinkId, Probe, ProbeId, probes_with }
 
 // A probe is telling if it crosses a suspect, so that it may fail, and leaves out a suspect of
 // every clue, so that it may pass.
@@ -114,14 +114,14 @@ pub fn next_probes(probes: [Probe], found: Evidence, prospects: [Prospect]) -> L
   clusters = faults.split(found.clues)
   cluster_of = index_suspects(clusters)
   var busy = Set<Size>()
-  for id in telling_probes(probes_that_are(:awaited, prospects), probes, suspects, found.clues) {
+  for id in telling_probes(probes_with(:awaited, prospects), probes, suspects, found.clues) {
     busy.extend(probes[id].links.filter_map(link => cluster_of.get(link)))
   }
 
   // There can be thousands of spares, so they're only looked into for a fault that's ready for one.
   if busy.size == clusters.size { return [] }
 
-  ready = probes_that_are(:available, prospects).filter(id => {
+  ready = probes_with(:available, prospects).filter(id => {
     not probes[id].links.any(link => cluster_of.get(link) is some(cluster) and busy.has(cluster))
   })
 
@@ -152,17 +152,6 @@ pub proof fn picks_need_options(probes: [Probe], statuses: [Status], prospects: 
   } by {
     evidence.clues_find_every_break(clues, probes, statuses, probe.links)
   }
-}
-
-fn probes_that_are(wanted: Prospect, prospects: [Prospect]) -> List<ProbeId> {
-  claim every id in result { prospects.get(id) == wanted }
-
-  var ids = List<ProbeId>()
-  for id, prospect in prospects {
-    if prospect == wanted { ids.push(id) }
-  }
-
-  ids
 }
 
 fn one_per_fault(best_first: [Candidate]) -> List<ProbeId> {

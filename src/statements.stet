@@ -13,7 +13,7 @@ import ./impact { Impact }
 import ./knowledge { Prospect }
 import ./ledger { Stamp, Status }
 import ./meaning
-import ./topology { LinkId, Probe, ProbeId, SiteId }
+import ./topology { LinkId, Probe, ProbeId, SiteId, probes_with }
 
 // The rest are counted, and their links are listed as other suspects.
 const explanations_shown = 5
@@ -131,18 +131,6 @@ pub fn list(
   said.push(:masked(found.masked))
   said.push(:never_arrived(missing))
   said
-}
-
-fn probes_with(wanted: Status, statuses: [Status]) -> List<ProbeId> {
-  claim result.size == statuses.count(status => status == wanted)
-  claim every id in 0..statuses.size { result.has(id) == (statuses[id] == wanted) }
-
-  var probes = List<ProbeId>()
-  for probe, status in statuses {
-    if status == wanted { probes.push(probe) }
-  }
-
-  probes
 }
 
 fn passed_on_recheck(statuses: [Status], stamps: [Stamp]) -> List<ProbeId> {

@@ -42,3 +42,18 @@ pub fn Topology.link_names(self, links: [LinkId]) -> List<Text> {
 pub fn Topology.probe_names(self, probes: [ProbeId]) -> List<Text> {
   probes.sorted().map(probe => @probes[probe].name)
 }
+
+// The probes that have this value, in a list that has one for each probe.
+pub fn probes_with<T: Equal>(wanted: T, by_probe: [T]) -> List<ProbeId> {
+  claim result.size == by_probe.count(value => value == wanted)
+  claim every id: ProbeId {
+    result.has(id) == (id < by_probe.size and by_probe[id] == wanted)
+  }
+
+  var probes = List<ProbeId>()
+  for probe, value in by_probe {
+    if value == wanted { probes.push(probe) }
+  }
+
+  probes
+}
