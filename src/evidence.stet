@@ -158,11 +158,11 @@ pub fn gather(probes: [Probe], statuses: [Status]) -> Evidence {
 }
 
 // For finding a clue whose suspects all lie on a path.
-pub fn index_clues(clues: [Clue]) -> subsets.Index {
+pub fn index_clues(clues: [Clue], finds_near_misses: Bool = false) -> subsets.Index {
   claim result.sets.size == clues.size
   claim every at in 0..clues.size { result.sets[at] == clues[at].suspects }
 
-  var index = subsets.Index()
+  var index = subsets.Index(finds_near_misses)
   for clue in clues { index.add(clue.suspects) }
   index
 }

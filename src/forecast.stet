@@ -18,7 +18,7 @@ pub type Forecast {
   likely: Set<LinkId>,  // in a smallest explanation
   clearable: Set<LinkId>,  // on a probe that can be had, and that should pass
   best_clues: Map<LinkId, (Outlook, Size)> = Map(),  // by suspect, with the clue's position
-  suspects: subsets.NearIndex = subsets.NearIndex(),  // by clue
+  suspects: subsets.Index,  // by clue
 }
 
 pub fn Forecast.new(found: Evidence, explained: [Fault], in_reach: [read Probe]) -> Forecast {
@@ -31,9 +31,9 @@ pub fn Forecast.new(found: Evidence, explained: [Fault], in_reach: [read Probe])
     if not probe.links.any(link => likely.has(link)) { clearable.extend(probe.links) }
   }
 
-  var forecast = Forecast { found, likely, clearable }
+  suspects = evidence.index_clues(found.clues, finds_near_misses: true)
+  var forecast = Forecast { found, likely, clearable, suspects }
   for at, clue in found.clues {
-    forecast.suspects.add(clue.suspects)
     rated = (forecast.outlook_of(clue.suspects), at)
     for link in clue.suspects {
       edit best = forecast.best_clues.get_or_insert(link, rated)

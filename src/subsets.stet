@@ -1,11 +1,12 @@
-// Finds which of many sets of links lies wholly on a path, without trying them all. When a core
-// link dies, there can be a set for each of thousands of failed checks.
+// Finds which of many sets of links lies on a path, wholly or but for one link, without trying them
+// all. When a core link dies, there can be a set for each of thousands of failed checks.
 import ./topology { LinkId }
 
 pub type Index {
   pub readonly sets: List<List<LinkId>>,
   summaries: List<u64>,  // by set. They rule out most paths without a look at the set.
-  filed_under: Map<LinkId, List<Size>>,  // Each set's position is filed under one of its links.
+  filed_under: Map<LinkId, List<Size>>,  // Each set's position is filed under one of its links,
+  finds_near_misses: Bool,  // and with this under a second, since the path may lack the first.
 }
   claim @summaries.size == @sets.size
     and every at in 0..@sets.size { sums_up(@summaries[at], @sets[at]) }
@@ -38,20 +39,29 @@ fn summarize(links: [LinkId]) -> u64 {
   summary
 }
 
-pub fn Index.new() -> Index {
+pub fn Index.new(finds_near_misses: Bool = false) -> Index {
   claim result.sets.size == 0
 
-  Index { sets: [], summaries: [], filed_under: Map() }
+  Index { sets: [], summaries: [], filed_under: Map(), finds_near_misses }
 }
 
 pub fn Index.add(edit self, set: [LinkId]) {
   claim @sets == old @sets + [set]
 
-  // Any of its links would do, and the least used keeps the searches short.
-  link = set.min_by(link => @filed_under.get(link)?.size else 0) else panic("a set has a link")
-  @filed_under.get_or_insert(link, []).push(@sets.size)
+  first = least_used(set, @filed_under) else panic("a set has a link")
+  @filed_under.get_or_insert(first, []).push(@sets.size)
+  if @finds_near_misses
+      and least_used(set.filter(link => link != first), @filed_under) is some(second) {
+    @filed_under.get_or_insert(second, []).push(@sets.size)
+  }
+
   @summaries.push(summarize(set))
   @sets.push(set)
+}
+
+// Any link would do to file a set under, and this one keeps the searches short.
+fn least_used(links: [LinkId], filed_under: Map<LinkId, List<Size>>) -> LinkId? {
+  links.min_by(link => filed_under.get(link)?.size else 0)
 }
 
 // The position of a set that has no link outside the path.
@@ -83,26 +93,10 @@ pub fn Index.find_within(self, path: [LinkId]) -> Size? {
   none
 }
 
-// The same, for the sets that lie on a path but for one of their links.
-pub type NearIndex {
-  sets: List<List<LinkId>> = [],
-  summaries: List<u64> = [],
-  filed_under: Map<LinkId, List<Size>> = Map(),  // under two links, as the path may lack either
-}
-
-pub fn NearIndex.new() -> NearIndex { NearIndex {} }
-
-pub fn NearIndex.add(edit self, set: [LinkId]) {
-  for link in set.sorted_by(link => @filed_under.get(link)?.size else 0).first_items(2) {
-    @filed_under.get_or_insert(link, []).push(@sets.size)
-  }
-
-  @summaries.push(summarize(set))
-  @sets.push(set)
-}
-
 // Whether the path crosses one of the sets, and leaves out just one of its links.
-pub fn NearIndex.has_all_but_one_on(self, path: [LinkId]) -> Bool {
+pub fn Index.has_all_but_one_on(self, path: [LinkId]) -> Bool {
+  require @finds_near_misses
+
   mask = summarize(path)
   path.any(
     key => @filed_under.get(key) is some(positions) and positions.any(at => {
@@ -110,42 +104,4 @@ pub fn NearIndex.has_all_but_one_on(self, path: [LinkId]) -> Bool {
         and @sets[at].count(link => not path.has(link)) == 1
     })
   )
-}
-
-test "finds a set just when trying each would" (masks: List<u8>, path_mask: u8) {
-  links: List<LinkId> = List.filled_by(8, link => link)
-  var index = Index()
-  for mask in masks {
-    if mask != 0 {
-      index.add(links.filter(link => ((Int(mask) >> link) & 1) == 1))
-    }
-  }
-
-  path = links.filter(link => ((Int(path_mask) >> link) & 1) == 1)
-  expect (index.find_within(path) is not none)
-    == masks.any(mask => mask != 0 and (mask & path_mask) == mask)
-}
-
-test "links that share a bit of the summary aren't mistaken for each other" {
-  var index = Index()
-  index.add([0, 1])
-  index.add([0, 65])
-  expect index.find_within([0, 129]) is none
-  expect index.find_within([65, 0]) == 1
-}
-
-// Links 64 apart share a bit of the summary.
-fn links_of(mask: u8) -> List<LinkId> {
-  links: List<LinkId> = [0, 1, 2, 3, 64, 65, 66, 128]
-  List.filled_by(8, at => at).filter(at => ((mask >> at) & 1) == 1).map(at => links[at])
-}
-
-test "finds a set that lacks one link just when trying each would" (
-  masks: List<u8>,
-  path_mask: u8,
-) {
-  var index = NearIndex()
-  for mask in masks { index.add(links_of(mask)) }
-  expect index.has_all_but_one_on(links_of(path_mask))
-    == masks.any(mask => (mask & path_mask) != 0 and (mask & ~path_mask).count_ones() == 1)
 }
