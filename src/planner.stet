@@ -1,9 +1,10 @@
 // Chooses the probes to ask for next.
 import ./evidence { Clue, Evidence, crosses, has_failed, holds_a_break, is_on_passed_path }
-import ./faults { Fault }
+import ./faults
 import ./forecast { Forecast, Promise }
 import ./knowledge { Prospect }
 import ./ledger { Status }
+import ./odds { Odds, Tiers, tends_to_fail }
 import ./topology { LinkId, Probe, ProbeId, probes_with }
 
 // A probe is telling if it crosses a suspect, so that it may fail, and leaves out a suspect of
@@ -199,7 +200,7 @@ fn ranked(
   }
 
   explained = clusters.map(cluster => faults.explain(cluster))
-  odds = explained.map(fault => Odds(fault))
+  by_fault = explained.map(fault => Odds(fault))
   var in_reach = List<read Probe>()
   for id, prospect in prospects {
     if prospect is :available | :awaited { in_reach.push(probes[id]) }
@@ -209,11 +210,11 @@ fn ranked(
   chances = candidates.map(candidate => {
     links = probes[candidate.probe].links
     var chance = 1.0
-    for at in candidate.crossed { chance *= odds[at].chance_to_avoid(links) }
+    for at in candidate.crossed { chance *= by_fault[at].chance_to_avoid(links) }
     chance
   })
 
-  unevenness = without_rounding(chances.map(chance => (chance - 0.5).abs()))
+  tiers = Tiers(chances)
   promises = List.filled_by(
     candidates.size,
     at => forecast.promise_of(probes[candidates[at].probe], chances[at]),
@@ -222,8 +223,13 @@ fn ranked(
   ranks = Map.of_pairs(List.filled_by(candidates.size, at => {
     probe = probes[candidates[at].probe]
     outlook = forecast.outlook_after(probe)
-    tends_to_fail = chances[at] < 0.5 - rounding
-    rank = (unevenness[at], not is_prover[at], outlook, tends_to_fail, probe.links.size)
+    rank = (
+      tiers.of(chances[at]),
+      not is_prover[at],
+      outlook,
+      tends_to_fail(chances[at]),
+      probe.links.size,
+    )
     (candidates[at].probe, rank)
   }))
 
@@ -251,55 +257,4 @@ fn find_provers(
     :long_shot => candidates[at].crossed.any(cluster => room[cluster] >= 0)
     :cannot_prove => false
   })
-}
-
-// Chances that are this close only differ by how the floats were rounded.
-const rounding = 1e-9
-
-// Gives each run of such values its lowest, so that they tie.
-fn without_rounding(values: [F64]) -> List<F64> {
-  order = List.filled_by(values.size, at => at).sorted_by(at => values[at])
-  var level = copy values[..]
-  for step in 1..order.size {
-    (lower, higher) = (order[step - 1], order[step])
-    if values[higher] - values[lower] <= rounding { level[higher] = level[lower] }
-  }
-
-  level
-}
-
-// Every smallest set of links that explains a fault is taken to be as likely as any other.
-type Odds {
-  groups: List<List<LinkId>>,  // only those that an explanation has, which may be very few
-  explanations: List<List<Size>>,  // with positions in that list
-  weights: List<F64>,  // by explanation, in proportion to how many sets of links it stands for
-}
-
-fn Odds.new(fault: Fault) -> Odds {
-  var positions = Map<faults.GroupId, Size>()
-  for group in fault.explanations.join([]) { _ = positions.get_or_insert(group, positions.size) }
-
-  // The counts themselves could be too large for a float.
-  logs = fault.explanations.map(
-    explanation => explanation.sum(group => F64(fault.groups[group].size).ln())
-  )
-  largest = logs.max() else panic("a fault has an explanation")
-  Odds {
-    groups: positions.keys().map(group => fault.groups[group]),
-    explanations: fault.explanations.map(explanation => explanation.map(group => positions[group])),
-    weights: logs.map(log => (log - largest).exp()),
-  }
-}
-
-// The chance that none of the fault's broken links is among these.
-fn Odds.chance_to_avoid(self, links: [LinkId]) -> F64 {
-  by_group = @groups.map(group => F64(group.count(link => not links.has(link))) / F64(group.size))
-  var avoided = 0.0
-  for at, explanation in @explanations {
-    var weight = @weights[at]
-    for group in explanation { weight *= by_group[group] }
-    avoided += weight
-  }
-
-  avoided / @weights.sum()
 }
