@@ -38,6 +38,31 @@ pub fn split(clues: [Clue]) -> List<List<Clue>> {
   clues.group_by(clue => labels[first_clue[clue.suspects[0]]]).values()
 }
 
+// A position in a Clusters' `clues`.
+pub type ClusterId = Size
+
+// The clues of each fault, before the search for its explanations.
+pub type Clusters { pub readonly clues: List<List<Clue>>, by_suspect: Map<LinkId, ClusterId> }
+
+pub fn Clusters.new(clues: [Clue]) -> Clusters {
+  clusters = split(clues)
+  var by_suspect = Map<LinkId, ClusterId>()
+  for id, cluster in clusters {
+    for clue in cluster {
+      for link in clue.suspects { by_suspect[link] = id }
+    }
+  }
+
+  Clusters { clues: clusters, by_suspect }
+}
+
+// The cluster that suspects the link.
+pub fn Clusters.of(self, link: LinkId) -> ClusterId? { @by_suspect.get(link) }
+
+pub fn Clusters.crossed_by(self, path: [LinkId]) -> Set<ClusterId> {
+  Set.of(path.filter_map(link => @of(link)))
+}
+
 // Whichever link of the group is the broken one, it's among the clue's suspects.
 pub spec fn is_group_of(fault: Fault, group: GroupId, clue: Clue) -> Bool {
   group < fault.groups.size

@@ -2,23 +2,17 @@
 // the smallest explanations agree on every result, and all that's left is to prove them right.
 import ./evidence { Clue, Evidence }
 import ./faults { Fault }
-import ./subsets
 import ./topology { LinkId, Probe }
 
 // How a clue stands, where less is better. First comes the number of its suspects that look
 // innocent but that no probe could clear, and then the number of them all.
 pub type Outlook = (Size, Size)
 
-// Whether a probe could prove a link broken. A long shot needs a result that no smallest
-// explanation gives.
-pub type Promise = could_prove | long_shot | cannot_prove
-
 pub type Forecast {
   found: read Evidence,
-  likely: Set<LinkId>,  // in a smallest explanation
+  pub readonly likely: Set<LinkId>,  // in a smallest explanation
   clearable: Set<LinkId>,  // on a probe that can be had, and that should pass
   best_clues: Map<LinkId, (Outlook, Size)> = Map(),  // by suspect, with the clue's position
-  suspects: subsets.Index,  // by clue
 }
 
 pub fn Forecast.new(found: Evidence, explained: [Fault], in_reach: [read Probe]) -> Forecast {
@@ -31,8 +25,7 @@ pub fn Forecast.new(found: Evidence, explained: [Fault], in_reach: [read Probe])
     if not probe.links.any(link => likely.has(link)) { clearable.extend(probe.links) }
   }
 
-  suspects = evidence.index_clues(found.clues, finds_near_misses: true)
-  var forecast = Forecast { found, likely, clearable, suspects }
+  var forecast = Forecast { found, likely, clearable }
   for at, clue in found.clues {
     rated = (forecast.outlook_of(clue.suspects), at)
     for link in clue.suspects {
@@ -42,17 +35,6 @@ pub fn Forecast.new(found: Evidence, explained: [Fault], in_reach: [read Probe])
   }
 
   forecast
-}
-
-// A result proves a link broken if it leaves some failure with just that suspect.
-pub fn Forecast.promise_of(self, probe: Probe, chance_to_pass: F64) -> Promise {
-  uncleared = probe.links.filter(link => not @found.cleared_by.has(link))
-  if uncleared is [link] and @likely.has(link) { return :could_prove }
-  if @suspects.has_all_but_one_on(probe.links) {
-    return if chance_to_pass > 0.0 { :could_prove } else { :long_shot }
-  }
-
-  if uncleared.size == 1 { :long_shot } else { :cannot_prove }
 }
 
 // The best clue that a telling probe should leave. One that fails makes a clue of its own, and one

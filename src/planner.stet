@@ -1,10 +1,9 @@
 // Chooses the probes to ask for next.
 import ./evidence { Clue, Evidence, crosses, has_failed, holds_a_break, is_on_passed_path }
-import ./faults
-import ./forecast { Forecast, Promise }
+import ./faults { ClusterId, Clusters }
 import ./knowledge { Prospect }
 import ./ledger { Status }
-import ./odds { Odds, Tiers, tends_to_fail }
+import ./ranking { Candidate }
 import ./topology { LinkId, Probe, ProbeId, probes_with }
 
 // A probe is telling if it crosses a suspect, so that it may fail, and leaves out a suspect of
@@ -112,27 +111,22 @@ pub fn next_probes(probes: [Probe], found: Evidence, prospects: [Prospect]) -> L
   }
 
   suspects = faults.suspects_of(found.clues)
-  clusters = faults.split(found.clues)
-  cluster_of = index_suspects(clusters)
-  var busy = Set<Size>()
+  clusters = Clusters(found.clues)
+  var busy = Set<ClusterId>()
   for id in telling_probes(probes_with(:awaited, prospects), probes, suspects, found.clues) {
-    busy.extend(probes[id].links.filter_map(link => cluster_of.get(link)))
+    busy.add_all(clusters.crossed_by(probes[id].links))
   }
 
   // There can be thousands of spares, so they're only looked into for a fault that's ready for one.
-  if busy.size == clusters.size { return [] }
+  if busy.size == clusters.clues.size { return [] }
 
   ready = probes_with(:available, prospects).filter(id => {
-    not probes[id].links.any(link => cluster_of.get(link) is some(cluster) and busy.has(cluster))
+    not probes[id].links.any(link => clusters.of(link) is some(cluster) and busy.has(cluster))
   })
 
-  candidates = telling_probes(ready, probes, suspects, found.clues).map(probe => Candidate {
-    probe,
-    crossed: Set.of(probes[probe].links.filter_map(link => cluster_of.get(link))),
-  })
-
-  if candidates.is_empty() { return [] }
-  one_per_fault(ranked(candidates, probes, found, clusters, prospects))
+  telling = telling_probes(ready, probes, suspects, found.clues)
+  if telling.is_empty() { return [] }
+  one_per_fault(ranking.best_first(telling, probes, found, clusters, prospects))
 }
 
 // So an agent that has no options loses nothing by not asking the planner.
@@ -160,7 +154,7 @@ fn one_per_fault(best_first: [Candidate]) -> List<ProbeId> {
     any candidate in best_first { candidate.probe == id }
   }
 
-  var busy = Set<Size>(), chosen = List<ProbeId>()
+  var busy = Set<ClusterId>(), chosen = List<ProbeId>()
   for candidate in best_first {
     if busy.has_any(candidate.crossed) { continue }
     busy.add_all(candidate.crossed)
@@ -168,93 +162,4 @@ fn one_per_fault(best_first: [Candidate]) -> List<ProbeId> {
   }
 
   chosen
-}
-
-fn index_suspects(clusters: [List<Clue>]) -> Map<LinkId, Size> {
-  var cluster_of = Map<LinkId, Size>()
-  for at, cluster in clusters {
-    for link in faults.suspects_of(cluster) { cluster_of[link] = at }
-  }
-
-  cluster_of
-}
-
-data Candidate {
-  probe: ProbeId,
-  crossed: Set<Size>,  // the clusters of clues whose suspects it crosses
-}
-
-// The best probe is the one nearest to even odds, which rules out half of the smallest explanations
-// whichever way it goes. Of two that are as near, the better one could prove a link broken, or else
-// comes closer to settling a fault. After that comes the likelier to pass, since a pass clears
-// links for good, and then the shorter.
-fn ranked(
-  candidates: [Candidate],
-  probes: [Probe],
-  found: Evidence,
-  clusters: [List<Clue>],
-  prospects: [Prospect],
-) -> List<Candidate> {
-  claim every candidate in result {
-    any given in candidates { given.probe == candidate.probe }
-  }
-
-  explained = clusters.map(cluster => faults.explain(cluster))
-  by_fault = explained.map(fault => Odds(fault))
-  var in_reach = List<read Probe>()
-  for id, prospect in prospects {
-    if prospect is :available | :awaited { in_reach.push(probes[id]) }
-  }
-
-  forecast = Forecast(found, explained, in_reach)
-  chances = candidates.map(candidate => {
-    links = probes[candidate.probe].links
-    var chance = 1.0
-    for at in candidate.crossed { chance *= by_fault[at].chance_to_avoid(links) }
-    chance
-  })
-
-  tiers = Tiers(chances)
-  promises = List.filled_by(
-    candidates.size,
-    at => forecast.promise_of(probes[candidates[at].probe], chances[at]),
-  )
-  is_prover = find_provers(candidates, promises, clusters)
-  ranks = Map.of_pairs(List.filled_by(candidates.size, at => {
-    probe = probes[candidates[at].probe]
-    outlook = forecast.outlook_after(probe)
-    rank = (
-      tiers.of(chances[at]),
-      not is_prover[at],
-      outlook,
-      tends_to_fail(chances[at]),
-      probe.links.size,
-    )
-    (candidates[at].probe, rank)
-  }))
-
-  candidates.sorted_by(candidate => ranks[candidate.probe])
-}
-
-// Which candidates come first for what they could prove. A fault's long shots only do if there's no
-// more than a path's worth of them, or fifty offices would each try their own link before any tried
-// the one that they share.
-fn find_provers(
-  candidates: [Candidate],
-  promises: [Promise],
-  clusters: [List<Clue>],
-) -> List<Bool> {
-  var room: List<Int> = clusters.map(
-    clues => clues.map(clue => clue.suspects.size).max() else panic("a fault has a clue")
-  )
-  for at, candidate in candidates {
-    if promises[at] is not :long_shot { continue }
-    for cluster in candidate.crossed { room[cluster] -= 1 }
-  }
-
-  List.filled_by(candidates.size, at => match promises[at] {
-    :could_prove => true
-    :long_shot => candidates[at].crossed.any(cluster => room[cluster] >= 0)
-    :cannot_prove => false
-  })
 }
