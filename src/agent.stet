@@ -8,8 +8,8 @@ import random
 import ./damage { Tick }
 import ./knowledge { Prospect }
 import ./ledger { Ledger, Stamp, Status, same_results }
-import ./planner
 import ./plans { Plans, work_out }
+import ./shortlist
 import ./topology { AgentId, ProbeId, Topology }
 
 // How many peers an agent gossips to in a tick.
@@ -156,7 +156,7 @@ pub fn Agent.plan(edit self, edit plans: Plans) {
     if @ledger.statuses[id] != (old @ledger.statuses)[id] {
       @ledger.statuses[id] is :requested
         and (old self).can_ask_for(id, plans.topology)
-        and planner.is_worth_running(
+        and shortlist.is_worth_running(
           plans.topology.probes[id],
           plans.topology.probes,
           old @ledger.statuses,
@@ -188,7 +188,7 @@ fn Agent.picks(self, edit plans: Plans) -> List<ProbeId> {
   claim every id in result {
     id < plans.topology.probes.size
       and @can_ask_for(id, plans.topology)
-      and planner.is_worth_running(
+      and shortlist.is_worth_running(
         plans.topology.probes[id],
         plans.topology.probes,
         @ledger.statuses,

@@ -1,5 +1,6 @@
 import random
-import ./test_helpers/worlds { World, after_failures, is_cut, probes_over }
+import ./test_helpers/worlds { World, after_failures, is_cut, probes_over, splits }
+import ./topology { LinkId }
 
 // The first probes have failed, and the rest have these prospects.
 fn plan(failed: [List<LinkId>], others: [(List<LinkId>, Prospect)]) -> List<ProbeId> {
@@ -53,19 +54,6 @@ test "it works on the clue that the probes in reach could settle" {
       ([5], :available),
     ],
   ) == [4]
-}
-
-fn splits(probe: Probe, explanations: [List<LinkId>]) -> Int {
-  cut = explanations.count(down => is_cut(probe, down))
-  min(cut, explanations.size - cut)
-}
-
-test "a probe is telling just when two explanations disagree about its result" (seed: Int) {
-  world = World(seed)
-  explanations = world.minimal_explanations()
-  clues = evidence.gather(world.probes, world.statuses).clues
-  telling = telling_probes(world.ids(), world.probes, faults.suspects_of(clues), clues)
-  for id, probe in world.probes { expect telling.has(id) == (splits(probe, explanations) > 0) }
 }
 
 test "no probe splits the smallest explanations more evenly than the first choice" (seed: Int) {
@@ -203,14 +191,4 @@ test "however many checks a dead link fails, a path's worth of probes finds what
   }
 
   expect suspects_after(probes, world.statuses) == [culprits]
-}
-
-test "there are options just when an available probe crosses an uncleared link of a failed path" (
-  seed: Int,
-) {
-  world = World(seed)
-  failed = world.ids_that(:failed)
-  doubted = world.uncleared().filter(link => failed.any(id => is_cut(world.probes[id], [link])))
-  expect has_options(world.probes, world.statuses, world.prospects())
-    == world.ids_that(:unasked).any(id => is_cut(world.probes[id], doubted))
 }

@@ -5,6 +5,7 @@ import ./evidence
 import ./knowledge { Prospect }
 import ./ledger { Status }
 import ./planner
+import ./shortlist
 import ./topology { Probe, ProbeId, Topology }
 
 // All that an agent's picks depend on, besides the map.
@@ -36,7 +37,7 @@ pub fn Plans.picks(edit self, statuses: [Status], take prospects: List<Prospect>
   // With rechecks, there can be news in every tick, long after the last useful probe has run.
   probes = @topology.probes
   picks: List<ProbeId> = if @has_rechecks
-      and not planner.has_options(probes, statuses, situation.prospects) {
+      and not shortlist.has_options(probes, statuses, situation.prospects) {
     // The planner would have picked nothing either.
     proof planner.picks_need_options(probes, statuses, situation.prospects)
     []
@@ -55,7 +56,7 @@ pub fn work_out(probes: [Probe], statuses: [Status], prospects: [Prospect]) -> L
   claim every id in result {
     id < probes.size
       and prospects.get(id) is some(:available)
-      and planner.is_worth_running(probes[id], probes, statuses)
+      and shortlist.is_worth_running(probes[id], probes, statuses)
   }
 
   // The planner is given every clue, and none of its picks is dropped.

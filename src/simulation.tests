@@ -3,8 +3,8 @@ import ./evidence
 import ./faults
 import ./knowledge { Prospect }
 import ./ledger { Ledger, Status }
-import ./planner
 import ./scenario
+import ./shortlist
 import ./test_helpers/random_networks {
   Shape, random_chaos, random_links, random_topology, with_dead,
 }
@@ -231,7 +231,7 @@ test "under steady damage, agents in touch agree, finish probing and blame no wo
 
     clues = evidence.gather(topology.probes, statuses).clues
     ids: List<ProbeId> = List.filled_by(statuses.size, id => id)
-    for probe in planner.telling_probes(ids, topology.probes, faults.suspects_of(clues), clues) {
+    for probe in shortlist.telling_probes(ids, topology.probes, faults.suspects_of(clues), clues) {
       expect pieces[topology.probes[probe].owner] != pieces[agent.id]
     }
 

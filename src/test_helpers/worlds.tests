@@ -70,6 +70,12 @@ pub fn World.prospects(
 
 pub fn is_cut(probe: Probe, down: [LinkId]) -> Bool { probe.links.any(link => down.has(link)) }
 
+// How many of the explanations are on the smaller side of the probe's result.
+pub fn splits(probe: Probe, explanations: [List<LinkId>]) -> Int {
+  cut = explanations.count(down => is_cut(probe, down))
+  min(cut, explanations.size - cut)
+}
+
 pub fn World.ids(self) -> List<ProbeId> { List.filled_by(@probes.size, id => id) }
 
 pub fn World.ids_that(self, status: Status) -> List<ProbeId> {
