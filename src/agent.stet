@@ -7,8 +7,9 @@
 import random
 import ./damage { Tick }
 import ./knowledge { Prospect }
-import ./ledger { Ledger, Stamp, Status, same_results }
-import ./plans { Plans, work_out }
+import ./ledger { Interval, Ledger, Stamp, Status, same_results }
+import ./planner
+import ./plans { Plans }
 import ./shortlist
 import ./topology { AgentId, ProbeId, Topology }
 
@@ -19,9 +20,6 @@ const fanout = 3
 // it. That's about the time that news takes to cross a hundred agents and come back. A report that
 // comes later is still used.
 const patience = 15
-
-// How many ticks of the round go by before a failed probe is run again.
-pub type Interval = Int where 1 <= it <= damage.max_tick
 
 // An agent starts afresh in each round.
 pub type Agent {
@@ -168,7 +166,12 @@ pub fn Agent.plan(edit self, edit plans: Plans) {
   // reports, whatever other agents have planned.
   claim if (old self).is_time_to_plan()
       and (old self).prospects(plans.topology) returns hopes
-      and work_out(plans.topology.probes, old @ledger.statuses, hopes) returns picks {
+      and planner.picks(
+        plans.topology.probes,
+        old @ledger.statuses,
+        hopes,
+        @recheck,
+      ) returns picks {
     every id in 0..@ledger.statuses.size {
       (@ledger.statuses[id] != (old @ledger.statuses)[id]) == picks.has(id)
     }
@@ -197,11 +200,11 @@ fn Agent.picks(self, edit plans: Plans) -> List<ProbeId> {
 
   // None of the planner's picks is dropped.
   claim if @prospects(plans.topology) returns hopes
-      and work_out(plans.topology.probes, @ledger.statuses, hopes) returns best {
+      and planner.picks(plans.topology.probes, @ledger.statuses, hopes, @recheck) returns best {
     result == best
   }
 
-  plans.picks(@ledger.statuses, @prospects(plans.topology))
+  plans.picks(@ledger.statuses, @prospects(plans.topology), @recheck)
 }
 
 // Gives each new request a deadline, forgets those that were met, and returns the next to come.

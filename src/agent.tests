@@ -116,7 +116,7 @@ test "shared plans, made only for news or a deadline, ask for what new ones in e
   topology = random_topology(each(Shape.all), edit rng)
   recheck: Interval? = each(none, 5)
   var agents = List.filled_by(topology.agents.size, id => agent(id, topology, recheck))
-  var shared_plans = Plans(topology, recheck is not none)
+  var shared_plans = Plans(topology)
   for tick in 0..4 * patience {
     // Gossip is scarce, and agents are often slow to run their probes, so many deadlines pass.
     gossip = copy agents[rng.below(agents.size)].ledger
@@ -132,6 +132,10 @@ test "shared plans, made only for news or a deadline, ask for what new ones in e
       for probe in thrifty.due_rechecks(topology, tick) {
         thrifty.record(probe, rng.chance(0.2), Stamp { tick, is_recheck: true })
       }
+
+      (statuses, hopes) = (thrifty.ledger.statuses, thrifty.prospects(topology))
+      expect planner.picks(topology.probes, statuses, hopes, recheck)
+        == planner.picks(topology.probes, statuses, hopes, none)
 
       var eager = Agent { ..thrifty, next_plan: 0 }
       var own_plans = Plans(topology)

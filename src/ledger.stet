@@ -6,6 +6,9 @@ import ./topology { AgentId, ProbeId, Topology }
 // A probe whose report hasn't arrived stays `requested`, however long that takes.
 pub type Status = unasked | requested | passed | failed
 
+// How many ticks of the round go by before a failed probe is run again.
+pub type Interval = Int where 1 <= it <= damage.max_tick
+
 // Which run of a probe gave its result. It means nothing until the probe has one.
 pub data Stamp { tick: Tick = 0, is_recheck: Bool = false }
 

@@ -16,12 +16,12 @@ claim never uses ledger.Ledger.request except [agent.Agent.plan]
 
 // Simulates monitoring agents that work out which links are broken, and prints their diagnoses.
 data Options {
-  file: cli.File?,           // the scenario, which is otherwise read from standard input
-  seed: Int = 1,             // decides the order of gossip, and which of it is lost or late
-  ticks: RoundLength = 120,  // how long each round lasts
-  recheck: agent.Interval?,  // rerun each failed probe every N ticks, until it passes
-  impact: Bool,              // say which sites are out of service, or partly so
-  full: Bool,                // print long lists of names in full
+  file: cli.File?,            // the scenario, which is otherwise read from standard input
+  seed: Int = 1,              // decides the order of gossip, and which of it is lost or late
+  ticks: RoundLength = 120,   // how long each round lasts
+  recheck: ledger.Interval?,  // rerun each failed probe every N ticks, until it passes
+  impact: Bool,               // say which sites are out of service, or partly so
+  full: Bool,                 // print long lists of names in full
 }
 
 Options is cli.Cli { file as "FILE" }

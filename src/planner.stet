@@ -1,15 +1,52 @@
-// Chooses the probes to ask for next.
+// Chooses the probes to ask for next. shortlist.stet says which are worth asking for, and
+// ranking.stet which of those are best.
 import ./evidence { Clue, Evidence, holds_a_break }
 import ./faults { ClusterId, Clusters }
 import ./knowledge { Prospect }
-import ./ledger { Status }
+import ./ledger { Interval, Status }
 import ./ranking { Candidate }
-import ./shortlist { has_options, may_pass, telling_probes }
+import ./shortlist { has_options, is_worth_running, may_pass, telling_probes }
 import ./topology { Probe, ProbeId, probes_with }
+
+// Whether rechecks are on only changes how quickly the answer is found.
+pub fn picks(
+  probes: [Probe],
+  statuses: [Status],
+  prospects: [Prospect],
+  recheck: Interval?,
+) -> List<ProbeId> {
+  require statuses.size == probes.size, prospects.size == probes.size
+  claim every id in result {
+    id < probes.size
+      and prospects.get(id) is some(:available)
+      and is_worth_running(probes[id], probes, statuses)
+  }
+
+  // Every clue is taken into account, and no pick is dropped.
+  claim if evidence.gather(probes, statuses) returns found
+      and next_probes(probes, found, prospects) returns best {
+    result == best
+  }
+
+  // With rechecks, there can be news in every tick, long after the last useful probe has run.
+  // Without them, the test would only add to the slowest rounds, which have options to the end.
+  if recheck is not none and not has_options(probes, statuses, prospects) {
+    proof picks_need_options(probes, statuses, prospects)
+    return []
+  }
+
+  gathered = evidence.gather(probes, statuses)
+  chosen = next_probes(probes, gathered, prospects)
+  prove every id in chosen { not holds_a_break(probes, statuses, probes[id].links) } by {
+    evidence.clues_find_every_break(gathered.clues, probes, statuses, probes[id].links)
+  }
+
+  chosen
+}
 
 // Returns the most telling probes, best first. Each fault has one probe under way at a time, since
 // its result decides which is best next, but separate faults are looked into side by side.
-pub fn next_probes(probes: [Probe], found: Evidence, prospects: [Prospect]) -> List<ProbeId> {
+fn next_probes(probes: [Probe], found: Evidence, prospects: [Prospect]) -> List<ProbeId> {
   require prospects.size == probes.size
   claim every id in result {
     id < probes.size
@@ -39,8 +76,23 @@ pub fn next_probes(probes: [Probe], found: Evidence, prospects: [Prospect]) -> L
   one_per_fault(ranking.best_first(telling, probes, found, clusters, prospects))
 }
 
-// So an agent that has no options loses nothing by not asking the planner.
-pub proof fn picks_need_options(probes: [Probe], statuses: [Status], prospects: [Prospect]) {
+fn one_per_fault(best_first: [Candidate]) -> List<ProbeId> {
+  claim every id in result {
+    any candidate in best_first { candidate.probe == id }
+  }
+
+  var busy = Set<ClusterId>(), chosen = List<ProbeId>()
+  for candidate in best_first {
+    if busy.has_any(candidate.crossed) { continue }
+    busy.add_all(candidate.crossed)
+    chosen.push(candidate.probe)
+  }
+
+  chosen
+}
+
+// So nothing is lost by stopping early when there are no options.
+proof fn picks_need_options(probes: [Probe], statuses: [Status], prospects: [Prospect]) {
   require statuses.size == probes.size, prospects.size == probes.size
   claim if evidence.gather(probes, statuses) returns found
       and next_probes(probes, found, prospects) returns best
@@ -57,19 +109,4 @@ pub proof fn picks_need_options(probes: [Probe], statuses: [Status], prospects: 
   } by {
     evidence.clues_find_every_break(clues, probes, statuses, probe.links)
   }
-}
-
-fn one_per_fault(best_first: [Candidate]) -> List<ProbeId> {
-  claim every id in result {
-    any candidate in best_first { candidate.probe == id }
-  }
-
-  var busy = Set<ClusterId>(), chosen = List<ProbeId>()
-  for candidate in best_first {
-    if busy.has_any(candidate.crossed) { continue }
-    busy.add_all(candidate.crossed)
-    chosen.push(candidate.probe)
-  }
-
-  chosen
 }

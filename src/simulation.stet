@@ -1,10 +1,10 @@
 // Runs the agents on the simulated network, a tick at a time. The same seed gives the same run.
 import random
-import ./agent { Agent, Interval }
+import ./agent { Agent }
 import ./confirmations { are_true_to_their_ticks }
 import ./damage { Conditions, Damage, Tick }
 import ./diagnosis { are_faithful }
-import ./ledger { Ledger, Stamp }
+import ./ledger { Interval, Ledger, Stamp }
 import ./network { Message, Network }
 import ./plans { Plans }
 import ./topology { AgentId, LinkId, ProbeId, Topology }
@@ -159,7 +159,7 @@ pub fn Simulation.run_round(edit self, conditions: Conditions) -> Round {
 
   @round += 1
   has_rechecks = @recheck is not none
-  var agents = List<Agent>(), record = Record {}, plans = Plans(@topology, has_rechecks)
+  var agents = List<Agent>(), record = Record {}, plans = Plans(@topology)
   for id in 0..@topology.agents.size {
     agents.push(Agent(@topology, id, @round, @recheck, edit @rng))
   }
