@@ -25,7 +25,6 @@ const patience = 15
 pub type Agent {
   pub readonly id: AgentId,
   pub readonly ledger: Ledger,
-  recheck: Interval?,
   now: Int = -1,  // 0 in its first tick. Time that it spends stopped isn't time spent waiting.
   peers: Deque<AgentId>,  // The one that has gone longest without gossip is first.
   deadlines: Map<ProbeId, Int> = Map(),  // for the requests that it's waiting on
@@ -41,7 +40,7 @@ pub fn Agent.new(
 ) -> Agent {
   claim result.ledger.round == round and result.ledger.statuses.size == topology.probes.size
   claim every status in result.ledger.statuses { status is :unasked | :requested }
-  claim result.ledger.stamps.size == if recheck is none { 0 } else { topology.probes.size }
+  claim result.ledger.recheck == recheck
 
   // A shuffled order spreads news about as fast as random choices do, and leaves nobody out.
   var others: List<AgentId> = List.filled_by(topology.agents.size, peer => peer)
@@ -50,19 +49,13 @@ pub fn Agent.new(
 
   var peers = Deque<AgentId>()
   for peer in others { peers.push_back(peer) }
-  Agent {
-    id,
-    ledger: Ledger(topology, id, round, has_rechecks: recheck is not none),
-    recheck,
-    peers,
-  }
+  Agent { id, ledger: Ledger(topology, id, round, recheck), peers }
 }
 
 pub fn Agent.begin_tick(edit self) { @now += 1 }
 
 pub fn Agent.receive(edit self, gossip: Ledger) {
-  claim @ledger.round == old @ledger.round and @ledger.statuses.size == old @ledger.statuses.size
-  claim @ledger.stamps.size == old @ledger.stamps.size
+  claim @ledger.continues(old @ledger)
 
   // What it believes of a probe only changes to what gossip from the same round says.
   claim every probe in 0..@ledger.statuses.size {
@@ -103,12 +96,12 @@ pub fn Agent.due_rechecks(self, topology: Topology, tick: Tick) -> List<ProbeId>
     result.has(id)
       == (@ledger.statuses[id] is :failed
         and topology.probes.get(id)?.owner == @id
-        and @recheck is some(interval)
+        and @ledger.recheck is some(interval)
         and @ledger.stamps.get(id) is some(last)
         and last.tick + interval <= tick)
   }
 
-  interval = @recheck else return []
+  interval = @ledger.recheck else return []
   var due = List<ProbeId>()
   for probe, last in @ledger.stamps {
     if last.tick + interval <= tick
@@ -122,8 +115,7 @@ pub fn Agent.due_rechecks(self, topology: Topology, tick: Tick) -> List<ProbeId>
 }
 
 pub fn Agent.record(edit self, probe: ProbeId, has_passed: Bool, stamp: Stamp) {
-  claim @ledger.round == old @ledger.round and @ledger.statuses.size == old @ledger.statuses.size
-  claim @ledger.stamps.size == old @ledger.stamps.size
+  claim @ledger.continues(old @ledger)
   claim every id in 0..@ledger.stamps.size {
     @ledger.stamps[id] == if id == probe { stamp } else { (old @ledger.stamps)[id] }
   }
@@ -146,7 +138,7 @@ pub fn Agent.record(edit self, probe: ProbeId, has_passed: Bool, stamp: Stamp) {
 // Asks for the most telling probes. The requests go out with its gossip.
 pub fn Agent.plan(edit self, edit plans: Plans) {
   // However long it has waited, silence doesn't become a result.
-  claim same_results(old @ledger.statuses, @ledger.statuses) and @ledger.round == old @ledger.round
+  claim same_results(old @ledger.statuses, @ledger.statuses) and @ledger.continues(old @ledger)
   claim @ledger.stamps == old @ledger.stamps
 
   // It only asks for an available probe whose result could change what explains the outage.
@@ -170,7 +162,7 @@ pub fn Agent.plan(edit self, edit plans: Plans) {
         plans.topology.probes,
         old @ledger.statuses,
         hopes,
-        @recheck,
+        @ledger.recheck,
       ) returns picks {
     every id in 0..@ledger.statuses.size {
       (@ledger.statuses[id] != (old @ledger.statuses)[id]) == picks.has(id)
@@ -200,11 +192,13 @@ fn Agent.picks(self, edit plans: Plans) -> List<ProbeId> {
 
   // None of the planner's picks is dropped.
   claim if @prospects(plans.topology) returns hopes
-      and planner.picks(plans.topology.probes, @ledger.statuses, hopes, @recheck) returns best {
+      and planner.picks(
+        plans.topology.probes, @ledger.statuses, hopes, @ledger.recheck,
+      ) returns best {
     result == best
   }
 
-  plans.picks(@ledger.statuses, @prospects(plans.topology), @recheck)
+  plans.picks(@ledger.statuses, @prospects(plans.topology), @ledger.recheck)
 }
 
 // Gives each new request a deadline, forgets those that were met, and returns the next to come.

@@ -6,42 +6,47 @@ import ./topology { AgentId, ProbeId, Topology }
 // A probe whose report hasn't arrived stays `requested`, however long that takes.
 pub type Status = unasked | requested | passed | failed
 
-// How many ticks of the round go by before a failed probe is run again.
+// How many ticks of the round go by before a failed probe is run again. Wherever it
+// matters whether rechecks are on, there's a `recheck: Interval?` to ask.
 pub type Interval = Int where 1 <= it <= damage.max_tick
 
 // Which run of a probe gave its result. It means nothing until the probe has one.
 pub data Stamp { tick: Tick = 0, is_recheck: Bool = false }
 
-// Without rechecks there are no stamps. A probe then has just one run, and they'd only make the
-// gossip many times larger. With rechecks, gossip that's on its way shares them until they change.
+// Without rechecks a probe has just one run, so no stamps are kept: they'd only make the gossip
+// many times larger. With rechecks, gossip that's on its way shares them until they change.
 pub type Ledger {
   pub readonly round: Int,
+  pub readonly recheck: Interval?,
   pub readonly statuses: List<Status>,  // by probe
   pub readonly stamps: Frozen<List<Stamp>>,  // by probe
   pub readonly has_heard: List<Bool>,  // by agent: whether its gossip got here, even second hand
 }
-  claim @stamps.size == 0 or @stamps.size == @statuses.size
+  claim @stamps.size == if @recheck is none { 0 } else { @statuses.size }
 
 // Every agent knows that the routine checks are due, so they start out as requested.
 pub fn Ledger.new(
   topology: Topology,
   keeper: AgentId,
   round: Int,
-  has_rechecks: Bool = false,
+  recheck: Interval? = none,
 ) -> Ledger {
   // Nothing carries over from an earlier round.
   claim result.round == round and result.statuses.size == topology.probes.size
   claim every status in result.statuses { status is :unasked | :requested }
-  claim result.stamps.size == if has_rechecks { topology.probes.size } else { 0 }
+  claim result.recheck == recheck
 
   Ledger {
     round,
+    recheck,
     statuses: topology.probes.map(probe => if probe.is_routine {
       Status.requested
     } else {
       :unasked
     }),
-    stamps: Frozen.of(List.filled(if has_rechecks { topology.probes.size } else { 0 }, Stamp {})),
+    stamps: Frozen.of(
+      List.filled(if recheck is none { 0 } else { topology.probes.size }, Stamp {})
+    ),
     has_heard: List.filled_by(topology.agents.size, agent => agent == keeper),
   }
 }
@@ -54,8 +59,13 @@ pub spec fn same_results(before: [Status], after: [Status]) -> Bool {
   }
 }
 
+// It's for the same round and the same probes, and has the same rechecks.
+pub spec fn Ledger.continues(self, before: Ledger) -> Bool {
+  @round == before.round and @recheck == before.recheck and @statuses.size == before.statuses.size
+}
+
 pub fn Ledger.request(edit self, probe: ProbeId) {
-  claim same_results(old @statuses, @statuses) and @stamps == old @stamps and @round == old @round
+  claim same_results(old @statuses, @statuses) and @stamps == old @stamps and @continues(old self)
   claim every id in 0..@statuses.size {
     before = (old @statuses)[id]
     @statuses[id] == if id == probe and before is :unasked { Status.requested } else { before }
@@ -85,16 +95,15 @@ pub spec fn Ledger.is_ahead_of(self, other: Ledger, probe: Int) -> Bool {
 pub fn Ledger.record(edit self, probe: ProbeId, has_passed: Bool, stamp: Stamp) {
   require probe < @statuses.size
   require @statuses[probe] == if stamp.is_recheck { Status.failed } else { Status.requested }
-  claim @statuses.size == old @statuses.size and @stamps.size == old @stamps.size
-  claim @round == old @round
+  claim @continues(old self)
   claim @statuses[probe] == if has_passed { Status.passed } else { Status.failed }
-  claim if @stamps.size > 0 { @stamps[probe] == stamp }
+  claim if @recheck is not none { @stamps[probe] == stamp }
   claim every other in 0..@statuses.size {
     if other != probe { @agrees_with(old self, other) }
   }
 
   @statuses[probe] = if has_passed { :passed } else { :failed }
-  if not @stamps.is_empty() {
+  if @recheck is not none {
     @stamps.edit_value(stamps => { stamps[probe] = stamp })
   }
 }
@@ -103,9 +112,8 @@ pub fn Ledger.record(edit self, probe: ProbeId, has_passed: Bool, stamp: Stamp) 
 // has failed once more isn't.
 pub fn Ledger.merge(edit self, other: Ledger) -> Bool {
   require other.statuses.size == @statuses.size, other.has_heard.size == @has_heard.size
-  require other.stamps.size == @stamps.size
-  claim @statuses.size == old @statuses.size and @stamps.size == old @stamps.size
-  claim @round == old @round
+  require other.recheck == @recheck
+  claim @continues(old self)
 
   // Gossip from another round changes nothing.
   claim if other.round != @round { identical(self, old self) }

@@ -50,7 +50,7 @@ test "gossip from an earlier or a later round is ignored" {
   expect mine == Ledger.new(two_agents(), 0, 2)
 }
 
-fn with_rechecks(keeper: AgentId) -> Ledger { Ledger(two_agents(), keeper, 1, has_rechecks: true) }
+fn with_rechecks(keeper: AgentId) -> Ledger { Ledger(two_agents(), keeper, 1, recheck: 10) }
 
 // Agent 0's ledger after each run of its check, which fails twice and then passes.
 fn three_runs() -> List<Ledger> {

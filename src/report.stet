@@ -2,6 +2,7 @@
 import ./agent { Agent }
 import ./damage { Conditions, Outage }
 import ./findings
+import ./ledger { Interval }
 import ./page { Detail, Page }
 import ./simulation { Record, Round }
 import ./topology { Topology }
@@ -21,7 +22,7 @@ pub fn describe(
   page.line(0, "Round {round.number}")
   page.line(1, "What happened")
   page.list(2, "Damage", damage_words(topology, round.conditions))
-  add_record(edit page, topology, round.record, round.has_rechecks)
+  add_record(edit page, topology, round.record, round.recheck)
 
   // Agents that have the same to say share one diagnosis. It's partial if they're missing reports,
   // which might have cleared some of their suspects.
@@ -78,7 +79,7 @@ fn outage_words(topology: Topology, outage: Outage) -> Text {
   words
 }
 
-fn add_record(edit page: Page, topology: Topology, record: Record, has_rechecks: Bool) {
+fn add_record(edit page: Page, topology: Topology, record: Record, recheck: Interval?) {
   checks = record.runs.filter(run => topology.probes[run.probe].is_routine)
   passed = checks.count(run => run.has_passed)
   page.line(2, "Routine checks: {passed} passed, {checks.size - passed} failed")
@@ -93,7 +94,7 @@ fn add_record(edit page: Page, topology: Topology, record: Record, has_rechecks:
     )
   }
 
-  if has_rechecks {
+  if recheck is not none {
     page.line(2, "Rechecks: {record.rechecks.passed} passed, {record.rechecks.failed} failed")
   }
 

@@ -28,7 +28,7 @@ pub data Record {
 pub data Round {
   number: Int,
   conditions: Conditions,
-  has_rechecks: Bool,
+  recheck: Interval?,
   record: Record,
   running: List<Agent>,    // as they are after the last tick
   stopped: List<AgentId>,  // in the last tick, so they give no diagnosis
@@ -95,7 +95,7 @@ spec fn Simulation.adds_runs(self, before: [Run], after: [Run], now: Int, damage
 spec fn Simulation.is_current(self, agent: Agent, record: Record) -> Bool {
   agent.ledger.round == @round
     and agent.ledger.statuses.size == @topology.probes.size
-    and agent.ledger.stamps.size == (if @recheck is none { 0 } else { @topology.probes.size })
+    and agent.ledger.recheck == @recheck
     and is_backed(agent.ledger, record.runs, record.rechecks.runs)
 }
 
@@ -158,7 +158,6 @@ pub fn Simulation.run_round(edit self, conditions: Conditions) -> Round {
   claim @recheck == old @recheck
 
   @round += 1
-  has_rechecks = @recheck is not none
   var agents = List<Agent>(), record = Record {}, plans = Plans(@topology)
   for id in 0..@topology.agents.size {
     agents.push(Agent(@topology, id, @round, @recheck, edit @rng))
@@ -171,7 +170,7 @@ pub fn Simulation.run_round(edit self, conditions: Conditions) -> Round {
   final_damage = conditions.at(@length - 1)
   stopped = agents.map(agent => agent.id).filter(id => final_damage.is_stopped(id))
   agents.retain(agent => not final_damage.is_stopped(agent.id))
-  Round { number: @round, conditions, has_rechecks, record, running: agents, stopped }
+  Round { number: @round, conditions, recheck: @recheck, record, running: agents, stopped }
 }
 
 fn Simulation.run_tick(
