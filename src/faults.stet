@@ -48,9 +48,7 @@ pub fn Clusters.new(clues: [Clue]) -> Clusters {
   clusters = split(clues)
   var by_suspect = Map<LinkId, ClusterId>()
   for id, cluster in clusters {
-    for clue in cluster {
-      for link in clue.suspects { by_suspect[link] = id }
-    }
+    for link in suspects_of(cluster) { by_suspect[link] = id }
   }
 
   Clusters { clues: clusters, by_suspect }
@@ -59,8 +57,9 @@ pub fn Clusters.new(clues: [Clue]) -> Clusters {
 // The cluster that suspects the link.
 pub fn Clusters.of(self, link: LinkId) -> ClusterId? { @by_suspect.get(link) }
 
-pub fn Clusters.crossed_by(self, path: [LinkId]) -> Set<ClusterId> {
-  Set.of(path.filter_map(link => @of(link)))
+// A cluster is listed once for each of its suspects on the path.
+pub fn Clusters.crossed_by(self, path: [LinkId]) -> List<ClusterId> {
+  path.filter_map(link => @of(link))
 }
 
 // Whichever link of the group is the broken one, it's among the clue's suspects.

@@ -61,7 +61,7 @@ fn next_probes(probes: [Probe], found: Evidence, prospects: [Prospect]) -> List<
   clusters = Clusters(found.clues)
   var busy = Set<ClusterId>()
   for id in telling_probes(probes_with(:awaited, prospects), probes, suspects, found.clues) {
-    busy.add_all(clusters.crossed_by(probes[id].links))
+    busy.extend(clusters.crossed_by(probes[id].links))
   }
 
   // There can be thousands of spares, so they're only looked into for a fault that's ready for one.

@@ -37,7 +37,7 @@ pub fn best_first(
   odds_by_cluster = explained.map(fault => Odds(fault))
   candidates = telling.map(probe => {
     path = probes[probe].links
-    crossed = clusters.crossed_by(path)
+    crossed = Set.of(clusters.crossed_by(path))
     var chance = 1.0
     for id in crossed { chance *= odds_by_cluster[id].chance_to_avoid(path) }
     Candidate { probe, crossed, chance_to_pass: chance }
