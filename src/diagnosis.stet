@@ -1,10 +1,11 @@
-// What an agent concludes from the reports that it holds. The spec's three rules are claimed here.
+// What an agent concludes from the reports that it holds. The claims here are steps toward those of
+// statements.list, which has the spec's three rules.
 import ./evidence {
-  Contradiction, crosses, has_failed, is_on_passed_path, is_true_clue, is_true_contradiction,
+  Contradiction, is_in_a_clue, is_on_passed_path, is_true_clue, is_true_contradiction,
 }
 import ./faults { Fault, is_explained }
 import ./ledger { Status }
-import ./topology { LinkId, Probe, ProbeId }
+import ./topology { LinkId, Probe }
 
 pub data Diagnosis {
   faults: List<Fault>,
@@ -12,79 +13,31 @@ pub data Diagnosis {
   masked: List<LinkId>,  // on a failed path and not cleared, but no explanation needs them
 }
 
-// Whichever explanation is the true one, and whichever of its links, the probe was bound to fail.
-spec fn explains(fault: Fault, probes: [Probe], probe: Int) -> Bool {
-  fault.explanations.size > 0
-    and (any clue in fault.clues {
-      any failure in clue.failures { failure == probe }
-    })
-    and every explanation in fault.explanations {
-      any group in explanation {
-        group < fault.groups.size
-          and fault.groups[group].size > 0
-          and every link in fault.groups[group] { crosses(probes, probe, link) }
-      }
-    }
-}
-
 pub fn diagnose(probes: [Probe], statuses: [Status]) -> Diagnosis {
   require statuses.size == probes.size
 
-  // A link on a successful path is never blamed.
-  claim every fault in result.faults {
-    every group in fault.groups {
-      every link in group { not is_on_passed_path(probes, statuses, link) }
-    }
-  }
-
-  claim every link in result.masked { not is_on_passed_path(probes, statuses, link) }
-
-  // Every failed path is explained, or is named with the results that contradict it.
-  claim every probe in 0..statuses.size {
-    if statuses[probe] is :failed {
-      (any fault in result.faults { explains(fault, probes, probe) })
-        or any named in result.contradictions { named.failed == probe }
-    }
-  }
-
-  claim every named in result.contradictions { is_true_contradiction(probes, statuses, named) }
-
-  // Only a report of a failure counts as one, and a link is only blamed for such a report.
+  // This covers all of a fault's explanations, and not just those that are printed.
+  claim every fault in result.faults { is_explained(fault) }
   claim every fault in result.faults {
     every clue in fault.clues { is_true_clue(probes, statuses, clue) }
   }
 
-  claim every fault in result.faults {
-    every group in fault.groups {
-      every link in group {
-        any probe in 0..probes.size { has_failed(statuses, probe) and crosses(probes, probe, link) }
-      }
+  claim every named in result.contradictions { is_true_contradiction(probes, statuses, named) }
+  claim every link in result.masked { not is_on_passed_path(probes, statuses, link) }
+
+  // No failure is left out.
+  claim every probe in 0..statuses.size {
+    if statuses[probe] is :failed {
+      (any fault in result.faults { is_in_a_clue(fault.clues, probe) })
+        or any named in result.contradictions { named.failed == probe }
     }
   }
-
-  claim every fault in result.faults { is_explained(fault) }
 
   found = evidence.gather(probes, statuses)
-  explained = explain_all(found.clues)
-  prove every fault in explained {
-    every clue in fault.clues {
-      every probe in clue.failures { explains(fault, probes, probe) }
-    }
-  } by {
-    explains_its_failures(fault, probes, statuses)
-  }
-
   Diagnosis {
-    faults: explained,
+    faults: explain_all(found.clues),
     contradictions: found.contradictions,
     masked: masked_links(probes, found),
-  }
-}
-
-proof fn explains_its_failures(fault: Fault, probes: [Probe], statuses: [Status]) {
-  require is_explained(fault), every clue in fault.clues { is_true_clue(probes, statuses, clue) }
-  claim every clue in fault.clues {
-    every probe in clue.failures { explains(fault, probes, probe) }
   }
 }
 
@@ -119,28 +72,15 @@ pub spec fn are_faithful(probes: [Probe], statuses: [Status], down: [LinkId]) ->
   }
 }
 
-// The harm to rule out: however many reports are missing, nobody is sent to mend a working link,
-// or told to distrust good results.
-pub proof fn no_false_alarm(probes: [Probe], statuses: [Status], down: [LinkId]) {
+// However many reports are missing, no clue is a false lead. That goes for the clues behind "Likely
+// broken" too, of which the printed statements promise nothing.
+pub proof fn every_clue_has_a_dead_suspect(probes: [Probe], statuses: [Status], down: [LinkId]) {
   require are_faithful(probes, statuses, down)
-  claim if diagnose(probes, statuses) returns diagnosis { diagnosis.contradictions.size == 0 }
-  claim if diagnose(probes, statuses) returns diagnosis {
-    every fault in diagnosis.faults {
-      if fault.certain_link() is some(link) { down.has(link) }
-    }
-  }
-
   claim if diagnose(probes, statuses) returns diagnosis {
     every fault in diagnosis.faults {
       every clue in fault.clues {
         any link in clue.suspects { down.has(link) }
       }
-    }
-  }
-
-  prove if diagnose(probes, statuses) returns diagnosis {
-    if diagnosis.contradictions.size > 0 {
-      is_true_contradiction(probes, statuses, diagnosis.contradictions[0])
     }
   }
 }
