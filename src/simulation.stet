@@ -136,14 +136,14 @@ pub fn Simulation.run_round(edit self, conditions: Conditions) -> Round {
   claim result.record.is_real(@topology, conditions)
   claim identical(@topology, old @topology)
 
-  // So under steady damage, every agent meets the condition of statements.no_false_alarm.
+  // So under steady damage, every agent meets the condition of guarantees.no_false_alarm.
   claim every down: List<LinkId> {
     if conditions.are_steady(down) {
       every agent in result.running { are_faithful(@topology.probes, agent.ledger.statuses, down) }
     }
   }
 
-  // With rechecks, every agent meets that of statements.no_false_alarm_as_links_return. Without
+  // With rechecks, every agent meets that of guarantees.no_false_alarm_as_links_return. Without
   // them it has no stamps, so nothing that it says is unconfirmed.
   claim every agent in result.running {
     if @recheck is none {

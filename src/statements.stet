@@ -4,7 +4,6 @@ part statement_lemmas
 
 import ./confirmations { Confirmations }
 import ./covers
-import ./damage { Conditions }
 import ./diagnosis
 import ./doubts
 import ./evidence { Clue, Contradiction, is_true_clue, say_it_all }
@@ -13,7 +12,7 @@ import ./impact { Impact }
 import ./knowledge { Prospect }
 import ./ledger { Stamp, Status }
 import ./meaning
-import ./topology { LinkId, Probe, ProbeId, SiteId, probes_with }
+import ./topology { LinkId, Probe, ProbeId, probes_with }
 
 // The rest are counted, and their links are listed as other suspects.
 const explanations_shown = 5
@@ -271,104 +270,4 @@ fn left_out(suspects: [LinkId], shown: [Bet]) -> List<LinkId> {
 
   named = Set.of(shown.flat_map(bet => bet.flat_map(links => links)))
   suspects.filter(link => not named.has(link))
-}
-
-// The harm to rule out: however many reports are missing, nobody is sent to mend a working link,
-// or told to distrust good results.
-pub proof fn no_false_alarm(
-  probes: [Probe],
-  statuses: [Status],
-  stamps: [Stamp],
-  prospects: [Prospect],
-  shows_impact: Bool,
-  down: [LinkId],
-) {
-  require diagnosis.are_faithful(probes, statuses, down), prospects.size == probes.size
-  require stamps.size == 0 or stamps.size == probes.size
-  claim if list(probes, statuses, stamps, prospects, shows_impact) returns said {
-    every statement in said { not is_false_alarm(statement, down) }
-  }
-}
-
-spec fn is_false_alarm(statement: Statement, down: [LinkId]) -> Bool {
-  match statement {
-    :contradiction(_) => true
-    :fault(account) => match account.verdict {
-      :broken(link) => not down.has(link)
-      :at_least_one(links) => every link in links { not down.has(link) }
-      :likely(_) => false
-    }
-    else => false
-  }
-}
-
-// The same harm with rechecks: a link that comes back during the round doesn't get one that stayed
-// up called "Broken".
-pub proof fn no_false_alarm_as_links_return(
-  probes: [Probe],
-  statuses: [Status],
-  stamps: [Stamp],
-  prospects: [Prospect],
-  shows_impact: Bool,
-  conditions: Conditions,
-) {
-  require conditions.only_improve(), prospects.size == probes.size
-  require confirmations.are_true_to_their_ticks(probes, statuses, stamps, conditions)
-  claim if list(probes, statuses, stamps, prospects, shows_impact) returns said {
-    every statement in said {
-      if statement is :fault(account) and not account.is_unconfirmed {
-        match account.verdict {
-          :broken(link) => conditions.has(:down(link), 0)
-          :at_least_one(links) => any link in links { conditions.has(:down(link), 0) }
-          :likely(_) => true
-        }
-      }
-    }
-  }
-
-  confirmations.keeps_its_cause(probes, statuses, stamps, conditions)
-}
-
-// The harm to rule out with --impact: a client is never told two things of one site, or that a site
-// is down when nobody checks it from elsewhere, or when one of its checks may have passed.
-pub proof fn no_false_outage(
-  probes: [Probe],
-  statuses: [Status],
-  stamps: [Stamp],
-  prospects: [Prospect],
-) {
-  require statuses.size == probes.size, prospects.size == probes.size
-  require stamps.size == 0 or stamps.size == probes.size
-  claim if list(probes, statuses, stamps, prospects, shows_impact: true) returns said {
-    every statement in said {
-      if statement is :impact(sites) {
-        every site: SiteId {
-          mentions = Int(sites.out.has(site))
-            + Int(sites.partly_out.has(site))
-            + Int(sites.maybe_out.has(site))
-          mentions <= 1
-            and if mentions > 0 {
-              any id, probe in probes {
-                probe.is_routine
-                  and probe.start != site
-                  and probe.end == site
-                  and statuses[id] is :failed
-              }
-            }
-        }
-      }
-    }
-  }
-
-  claim if list(probes, statuses, stamps, prospects, shows_impact: true) returns said {
-    every statement in said {
-      if statement is :impact(sites) {
-        every id, probe in probes {
-          if probe.is_routine and probe.end != probe.start and sites.out.has(probe.end) {
-            statuses[id] is :failed
-          }
-        }
-      }
-    }
-  }
 }
