@@ -6,7 +6,7 @@
 // runs its due probes and rechecks, lets it plan, and sends its ledger to its next peers.
 import random
 import ./damage { Tick }
-import ./knowledge { Prospect }
+import ./knowledge { Knowledge, Prospect }
 import ./ledger { Interval, Ledger, Stamp, Status, same_results }
 import ./planner
 import ./plans { Plans }
@@ -282,6 +282,21 @@ fn Agent.is_overdue(self, probe: ProbeId) -> Bool {
   @ledger.statuses[probe] is :requested
     and @deadlines.get(probe) is some(deadline)
     and deadline <= @now
+}
+
+// Its diagnosis is drawn from its own reports, and from what it could still hope for.
+pub fn Agent.knowledge(self, topology: Topology) -> Knowledge {
+  claim result.probes == topology.probes and result.statuses == @ledger.statuses
+  claim result.recheck == @ledger.recheck and result.stamps == @ledger.stamps
+  claim if @prospects(topology) returns hopes { result.prospects == hopes }
+
+  Knowledge {
+    probes: topology.probes,
+    statuses: @ledger.statuses,
+    prospects: @prospects(topology),
+    recheck: @ledger.recheck,
+    stamps: @ledger.stamps,
+  }
 }
 
 // The peers to send its ledger to in this tick. It goes on gossiping when it has no news, since it

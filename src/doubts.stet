@@ -2,7 +2,7 @@
 import ./evidence { Clue, holds_a_clue }
 import ./faults { Fault }
 import ./holders { Holders }
-import ./knowledge { Prospect }
+import ./knowledge { Knowledge }
 import ./topology { LinkId, Probe, ProbeId }
 
 pub data Doubts {
@@ -17,22 +17,16 @@ spec fn is_blind_to(probe: Probe, one: LinkId, other: LinkId, clues: [Clue]) -> 
   }
 }
 
-spec fn look_alike(links: [LinkId], probes: [Probe], prospects: [Prospect], clues: [Clue]) -> Bool {
+spec fn look_alike(links: [LinkId], known: Knowledge, clues: [Clue]) -> Bool {
   every one in links {
-    every other in links { are_alike(one, other, probes, prospects, clues) }
+    every other in links { are_alike(one, other, known, clues) }
   }
 }
 
-pub spec fn are_alike(
-  one: LinkId,
-  other: LinkId,
-  probes: [Probe],
-  prospects: [Prospect],
-  clues: [Clue],
-) -> Bool {
-  every id in 0..probes.size {
-    if prospects.get(id) is some(:available | :awaited) {
-      is_blind_to(probes[id], one, other, clues)
+pub spec fn are_alike(one: LinkId, other: LinkId, known: Knowledge, clues: [Clue]) -> Bool {
+  every id in 0..known.probes.size {
+    if known.prospects.get(id) is some(:available | :awaited) {
+      is_blind_to(known.probes[id], one, other, clues)
     }
   }
 }
@@ -41,13 +35,12 @@ pub spec fn are_alike(
 pub spec fn lists_alike(
   sets: [List<LinkId>],
   group: [LinkId],
-  probes: [Probe],
-  prospects: [Prospect],
+  known: Knowledge,
   clues: [Clue],
 ) -> Bool {
   every one in group {
     every other in group {
-      if one != other and are_alike(one, other, probes, prospects, clues) {
+      if one != other and are_alike(one, other, known, clues) {
         any links in sets { links.has(one) and links.has(other) }
       }
     }
@@ -61,15 +54,19 @@ pub type Survey {
   usable: Holders,  // only those that are available or awaited
 }
 
-pub spec fn Survey.is_of(self, clues: [Clue], probes: [Probe], prospects: [Prospect]) -> Bool {
-  @hopeful.sets.size == probes.size
-    and @usable.sets.size == probes.size
-    and every id in 0..probes.size {
-      may_pass = not holds_a_clue(clues, probes[id].links)
-      is_usable = may_pass and prospects.get(id) is some(:available | :awaited)
-      (if may_pass { @hopeful.sets[id] == probes[id].links } else { @hopeful.sets[id].size == 0 })
+pub spec fn Survey.is_of(self, clues: [Clue], known: Knowledge) -> Bool {
+  @hopeful.sets.size == known.probes.size
+    and @usable.sets.size == known.probes.size
+    and every id in 0..known.probes.size {
+      may_pass = not holds_a_clue(clues, known.probes[id].links)
+      is_usable = may_pass and known.prospects.get(id) is some(:available | :awaited)
+      (if may_pass {
+        @hopeful.sets[id] == known.probes[id].links
+      } else {
+        @hopeful.sets[id].size == 0
+      })
         and if is_usable {
-          @usable.sets[id] == probes[id].links
+          @usable.sets[id] == known.probes[id].links
         } else {
           @usable.sets[id].size == 0
         }
@@ -77,53 +74,42 @@ pub spec fn Survey.is_of(self, clues: [Clue], probes: [Probe], prospects: [Prosp
 }
 
 // `clues` are those of all the faults, since one fault can spoil a probe of another.
-pub fn Survey.new(clues: [Clue], probes: [Probe], prospects: [Prospect]) -> Survey {
-  require prospects.size == probes.size
-  claim result.is_of(clues, probes, prospects)
+pub fn Survey.new(clues: [Clue], known: Knowledge) -> Survey {
+  claim result.is_of(clues, known)
 
   index = evidence.index_clues(clues)
   hopeful: List<List<LinkId>> =
-    probes.map(probe => if index.find_within(probe.links) is none { probe.links } else { [] })
+    known.probes.map(probe => if index.find_within(probe.links) is none { probe.links } else { [] })
   usable: List<List<LinkId>> = List.filled_by(
-    probes.size,
-    id => if prospects[id] is :available | :awaited { hopeful[id] } else { [] },
+    known.probes.size,
+    id => if known.prospects[id] is :available | :awaited { hopeful[id] } else { [] },
   )
   Survey { hopeful: Holders(hopeful), usable: Holders(usable) }
 }
 
 // The last three are what the survey was made from, and only the claims need them.
-pub fn about(
-  fault: Fault,
-  survey: Survey,
-  clues: [Clue],
-  probes: [Probe],
-  prospects: [Prospect],
-) -> Doubts {
-  proved require survey.is_of(clues, probes, prospects)
-  claim every links in result.lookalikes { look_alike(links, probes, prospects, clues) }
+pub fn about(fault: Fault, survey: Survey, clues: [Clue], known: Knowledge) -> Doubts {
+  proved require survey.is_of(clues, known)
+  claim every links in result.lookalikes { look_alike(links, known, clues) }
   claim every links in result.lookalikes {
     every link in links {
       any group in fault.groups { group.has(link) }
     }
   }
 
-  claim every group in fault.groups {
-    lists_alike(result.lookalikes, group, probes, prospects, clues)
-  }
+  claim every group in fault.groups { lists_alike(result.lookalikes, group, known, clues) }
 
-  claim every id in result.untried { id < probes.size }
-  claim every id in 0..probes.size {
+  claim every id in result.untried { id < known.probes.size }
+  claim every id in 0..known.probes.size {
     result.untried.has(id)
-      == ((any link in probes[id].links {
+      == ((any link in known.probes[id].links {
         any group in fault.groups { group.has(link) }
-      }) and not holds_a_clue(clues, probes[id].links))
+      }) and not holds_a_clue(clues, known.probes[id].links))
   }
 
   var lookalikes = List<List<LinkId>>()
   for at, group in fault.groups {
-    invariant every done in fault.groups[..at] {
-      lists_alike(lookalikes, done, probes, prospects, clues)
-    }
+    invariant every done in fault.groups[..at] { lists_alike(lookalikes, done, known, clues) }
 
     sets = survey.usable.unseparated(group).filter(links => links.size > 1)
     lookalikes.append(sets)

@@ -1,16 +1,17 @@
 import ./diagnosis
+import ./knowledge { Prospect }
 import ./test_helpers/worlds { World, after_failures, is_cut }
 
 // The first probes have failed, and the last has this prospect. Returns the first fault's doubts.
 fn doubts_after(failed: [List<LinkId>], last: List<LinkId>, prospect: Prospect) -> Doubts {
   (world, prospects) = after_failures(failed, [(last, prospect)])
   found = diagnosis.diagnose(world.probes, world.statuses).faults
-  doubts_of(found[0], found, world.probes, prospects)
+  doubts_of(found[0], found, world.knowledge(prospects))
 }
 
-fn doubts_of(fault: Fault, found: [Fault], probes: [Probe], prospects: [Prospect]) -> Doubts {
+fn doubts_of(fault: Fault, found: [Fault], known: Knowledge) -> Doubts {
   clues = found.flat_map(each_fault => each_fault.clues)
-  about(fault, Survey(clues, probes, prospects), clues, probes, prospects)
+  about(fault, Survey(clues, known), clues, known)
 }
 
 test "links that every probe crosses together look alike" {
@@ -43,7 +44,7 @@ test "swapping a broken link for a lookalike changes no result that the agent co
   explanations = world.minimal_explanations()
 
   for fault in found {
-    for links in doubts_of(fault, found, world.probes, prospects).lookalikes {
+    for links in doubts_of(fault, found, world.knowledge(prospects)).lookalikes {
       for down in explanations.filter(down => down.has(links[0])) {
         for stand_in in links {
           swapped = down.map(link => if link == links[0] { stand_in } else { link })

@@ -1,26 +1,21 @@
 // Puts one agent's diagnosis into words.
-import ./knowledge { Prospect }
-import ./ledger { Stamp, Status }
+import ./knowledge { Knowledge }
 import ./page { Detail, Page }
 import ./statements { Account, Bets, Statement, Verdict }
 import ./topology { LinkId, Topology }
 
 pub fn describe(
   topology: Topology,
-  statuses: [Status],
-  stamps: [Stamp],
-  prospects: [Prospect],
+  known: Knowledge,
   detail: Detail,
   shows_impact: Bool = false,
 ) -> Text {
   // Every statement is printed, and nothing else is.
-  claim if statements.list(
-    topology.probes, statuses, stamps, prospects, shows_impact,
-  ) returns said {
+  claim if statements.list(known, shows_impact) returns said {
     result == said.map(statement => in_words(statement, topology, detail)).join("")
   }
 
-  said = statements.list(topology.probes, statuses, stamps, prospects, shows_impact)
+  said = statements.list(known, shows_impact)
   said.map(statement => in_words(statement, topology, detail)).join("")
 }
 

@@ -1,5 +1,7 @@
 import random
 import ./damage { Tick }
+import ./knowledge { Prospect }
+import ./ledger { Stamp, Status }
 import ./test_helpers/printout { Printout }
 import ./test_helpers/worlds { World, is_cut }
 import ./topology { Link, Probe, ProbeId }
@@ -18,10 +20,10 @@ fn lines_for(
   results: [(List<LinkId>, Status)],
   unasked: Prospect = :available,
   detail: Detail = :full,
-  stamps: [Stamp] = [],
+  stamps: [Stamp]? = none,
 ) -> List<Text> {
   world = World.of(results)
-  describe(star(world.probes, 200), world.statuses, stamps, world.prospects(unasked), detail)
+  describe(star(world.probes, 200), world.knowledge(world.prospects(unasked), stamps), detail)
     .lines()
     .map(line => "{line.trim()}")
 }
@@ -185,12 +187,12 @@ test "a tangle that's too hard to search still gets an explanation, with a warni
 }
 
 // Each probe that has no report gets a prospect at random.
-fn printed_for(world: World, seed: Int, stamps: [Stamp] = []) -> (Printout, List<Prospect>) {
+fn printed_for(world: World, seed: Int, stamps: [Stamp]? = none) -> (Printout, List<Prospect>) {
   var rng = random.new(~seed)
   hopes = [Prospect.available, :awaited, :out_of_reach, :out_of_reach]
   prospects = world.prospects_by(_ => hopes[rng.below(hopes.size)])
   topology = star(world.probes, 8)
-  (Printout(describe(topology, world.statuses, stamps, prospects, :full), topology), prospects)
+  (Printout(describe(topology, world.knowledge(prospects, stamps), :full), topology), prospects)
 }
 
 test "the words account for each report once, and blame no link on a path that passed" (seed: Int) {
@@ -302,7 +304,7 @@ test "ten thousand failures through one link leave no doubt that it's the smalle
   })
 
   world = World.of(paths.map(path => (path, Status.failed)))
-  text = describe(star(world.probes, 221), world.statuses, [], world.prospects(), :brief)
+  text = describe(star(world.probes, 221), world.knowledge(world.prospects()), :brief)
   expect text.contains("Likely broken: hub~0\n")
   expect not text.contains("cut short")
 }

@@ -5,24 +5,15 @@ import ./damage { Conditions }
 import ./diagnosis
 import ./evidence { has_failed }
 import ./impact { Impact }
-import ./knowledge { Prospect }
-import ./ledger { Stamp, Status }
+import ./knowledge { Knowledge }
 import ./statements { Statement }
 import ./topology { LinkId, Probe, SiteId }
 
 // However many reports are missing, nobody is sent to mend a working link, or told to distrust good
 // results.
-pub proof fn no_false_alarm(
-  probes: [Probe],
-  statuses: [Status],
-  stamps: [Stamp],
-  prospects: [Prospect],
-  shows_impact: Bool,
-  down: [LinkId],
-) {
-  require diagnosis.are_faithful(probes, statuses, down), prospects.size == probes.size
-  require stamps.size == 0 or stamps.size == probes.size
-  claim if statements.list(probes, statuses, stamps, prospects, shows_impact) returns said {
+pub proof fn no_false_alarm(known: Knowledge, shows_impact: Bool, down: [LinkId]) {
+  require diagnosis.are_faithful(known.probes, known.statuses, down)
+  claim if statements.list(known, shows_impact) returns said {
     every statement in said { not is_false_alarm(statement, down) }
   }
 }
@@ -42,16 +33,15 @@ spec fn is_false_alarm(statement: Statement, down: [LinkId]) -> Bool {
 // With rechecks, a link that comes back during the round doesn't get one that stayed up called
 // "Broken".
 pub proof fn no_false_alarm_as_links_return(
-  probes: [Probe],
-  statuses: [Status],
-  stamps: [Stamp],
-  prospects: [Prospect],
+  known: Knowledge,
   shows_impact: Bool,
   conditions: Conditions,
 ) {
-  require conditions.only_improve(), prospects.size == probes.size
-  require confirmations.are_true_to_their_ticks(probes, statuses, stamps, conditions)
-  claim if statements.list(probes, statuses, stamps, prospects, shows_impact) returns said {
+  require conditions.only_improve()
+  require confirmations.are_true_to_their_ticks(
+    known.probes, known.statuses, known.stamps, conditions,
+  )
+  claim if statements.list(known, shows_impact) returns said {
     every statement in said {
       if statement is :fault(account) and not account.is_unconfirmed {
         match account.verdict {
@@ -63,34 +53,30 @@ pub proof fn no_false_alarm_as_links_return(
     }
   }
 
-  confirmations.keeps_its_cause(probes, statuses, stamps, conditions)
+  confirmations.keeps_its_cause(known, conditions)
 }
 
 // With --impact, a client is never told two things of one site, or that a site is down when nobody
 // checks it from elsewhere, or when one of its checks may have passed.
-pub proof fn no_false_outage(
-  probes: [Probe],
-  statuses: [Status],
-  stamps: [Stamp],
-  prospects: [Prospect],
-) {
-  require statuses.size == probes.size, prospects.size == probes.size
-  require stamps.size == 0 or stamps.size == probes.size
-  claim if statements.list(probes, statuses, stamps, prospects, shows_impact: true) returns said {
+pub proof fn no_false_outage(known: Knowledge) {
+  claim if statements.list(known, shows_impact: true) returns said {
     every statement in said {
       if statement is :impact(sites) {
-        every site: SiteId { not is_false_outage(site, sites, probes, statuses) }
+        every site: SiteId { not is_false_outage(site, sites, known) }
       }
     }
   }
 }
 
-spec fn is_false_outage(site: SiteId, sites: Impact, probes: [Probe], statuses: [Status]) -> Bool {
+spec fn is_false_outage(site: SiteId, sites: Impact, known: Knowledge) -> Bool {
   mentions =
     Int(sites.out.has(site)) + Int(sites.partly_out.has(site)) + Int(sites.maybe_out.has(site))
-  one_failed = any id, probe in probes { is_check_of(site, probe) and has_failed(statuses, id) }
-  all_failed = every id, probe in probes {
-    if is_check_of(site, probe) { has_failed(statuses, id) }
+  one_failed = any id, probe in known.probes {
+    is_check_of(site, probe) and has_failed(known.statuses, id)
+  }
+
+  all_failed = every id, probe in known.probes {
+    if is_check_of(site, probe) { has_failed(known.statuses, id) }
   }
 
   mentions > 1 or (mentions == 1 and not one_failed) or (sites.out.has(site) and not all_failed)

@@ -6,44 +6,40 @@ import ./evidence {
   crosses, has_failed, has_passed, holds_a_break, is_on_passed_path, is_true_contradiction,
 }
 import ./impact { Impact }
-import ./knowledge { Prospect }
-import ./ledger { Stamp, Status }
+import ./knowledge { Knowledge }
+import ./ledger { Status }
 import ./statements { Account, Statement, Verdict }
 import ./topology { LinkId, Probe, ProbeId, SiteId }
 
-pub spec fn is_true(
-  statement: Statement,
-  probes: [Probe],
-  statuses: [Status],
-  stamps: [Stamp],
-  prospects: [Prospect],
-) -> Bool {
+pub spec fn is_true(statement: Statement, known: Knowledge) -> Bool {
   match statement {
-    :reports(tally) => tally.passed == statuses.count(status => status is :passed)
-      and tally.failed == statuses.count(status => status is :failed)
-      and tally.missing == statuses.count(status => status is :requested)
-    :recovered(named) => every id: ProbeId { named.has(id) == has_recovered(statuses, stamps, id) }
-    :impact(sites) => lists_the_affected_sites(sites, probes, statuses)
-    :no_failure => (every status in statuses { status is not :failed })
-      and every id in 0..statuses.size { not has_recovered(statuses, stamps, id) }
-    :no_failure_remains => (every status in statuses { status is not :failed })
-      and any id in 0..statuses.size { has_recovered(statuses, stamps, id) }
-    :fault(account) => is_fair(account.verdict, probes, statuses)
-      and account.is_unconfirmed == is_unconfirmed(account.verdict, probes, statuses, stamps)
-      and explains_its_failures(account, probes, statuses)
-      and lists_the_helpful_probes(account, probes, statuses, prospects)
-      and lists_only_lookalikes(account, probes, statuses, prospects)
-      and lists_every_lookalike(account, probes, statuses, prospects)
-    :contradiction(named) => is_true_contradiction(probes, statuses, named)
-    :masked(links) => every link in links { not is_on_passed_path(probes, statuses, link) }
-    :never_arrived(missing) => every id in 0..statuses.size {
-      missing.has(id) == (statuses[id] is :requested)
+    :reports(tally) => tally.passed == known.statuses.count(status => status is :passed)
+      and tally.failed == known.statuses.count(status => status is :failed)
+      and tally.missing == known.statuses.count(status => status is :requested)
+    :recovered(named) => every id: ProbeId { named.has(id) == has_recovered(known, id) }
+    :impact(sites) => lists_the_affected_sites(sites, known.probes, known.statuses)
+    :no_failure => (every status in known.statuses { status is not :failed })
+      and every id in 0..known.statuses.size { not has_recovered(known, id) }
+    :no_failure_remains => (every status in known.statuses { status is not :failed })
+      and any id in 0..known.statuses.size { has_recovered(known, id) }
+    :fault(account) => is_fair(account.verdict, known)
+      and account.is_unconfirmed == is_unconfirmed(account.verdict, known)
+      and explains_its_failures(account, known)
+      and lists_the_helpful_probes(account, known)
+      and lists_only_lookalikes(account, known)
+      and lists_every_lookalike(account, known)
+    :contradiction(named) => is_true_contradiction(known.probes, known.statuses, named)
+    :masked(links) => every link in links {
+      not is_on_passed_path(known.probes, known.statuses, link)
+    }
+    :never_arrived(missing) => every id in 0..known.statuses.size {
+      missing.has(id) == (known.statuses[id] is :requested)
     }
   }
 }
 
-pub spec fn has_recovered(statuses: [Status], stamps: [Stamp], id: Int) -> Bool {
-  has_passed(statuses, id) and stamps.get(id) is some(stamp) and stamp.is_recheck
+pub spec fn has_recovered(known: Knowledge, id: Int) -> Bool {
+  has_passed(known.statuses, id) and known.stamps.get(id) is some(stamp) and stamp.is_recheck
 }
 
 // One of the site's routine checks has one of these statuses.
@@ -80,37 +76,32 @@ pub spec fn names(verdict: Verdict, link: LinkId) -> Bool {
 
 // It only names links that are on a failed path and on none that passed, and it only says "Broken"
 // of what follows from the reports.
-pub spec fn is_fair(verdict: Verdict, probes: [Probe], statuses: [Status]) -> Bool {
+pub spec fn is_fair(verdict: Verdict, known: Knowledge) -> Bool {
   (every link: LinkId {
     if names(verdict, link) {
-      not is_on_passed_path(probes, statuses, link)
-        and any id in 0..probes.size { has_failed(statuses, id) and crosses(probes, id, link) }
+      not is_on_passed_path(known.probes, known.statuses, link) and any id in 0..known.probes.size {
+        has_failed(known.statuses, id) and crosses(known.probes, id, link)
+      }
     }
   })
     and match verdict {
-      :broken(link) => holds_a_break(probes, statuses, [link])
-      :at_least_one(links) => holds_a_break(probes, statuses, links)
+      :broken(link) => holds_a_break(known.probes, known.statuses, [link])
+      :at_least_one(links) => holds_a_break(known.probes, known.statuses, links)
       :likely(_) => true
     }
 }
 
 // With rechecks, "Broken" needs a confirmed failure whose uncleared links are just those it names.
-pub spec fn is_unconfirmed(
-  verdict: Verdict,
-  probes: [Probe],
-  statuses: [Status],
-  stamps: [Stamp],
-) -> Bool {
-  stamps.size > 0 and verdict is not :likely(_) and not any id in 0..probes.size {
-    is_confirmed(probes, statuses, stamps, id) and every link: LinkId {
-      names(verdict, link) == is_uncleared(probes, statuses, id, link)
-    }
+pub spec fn is_unconfirmed(verdict: Verdict, known: Knowledge) -> Bool {
+  known.recheck is not none and verdict is not :likely(_) and not any id in 0..known.probes.size {
+    is_confirmed(known, id)
+      and every link: LinkId { names(verdict, link) == is_uncleared(known, id, link) }
   }
 }
 
-pub spec fn explains_its_failures(account: Account, probes: [Probe], statuses: [Status]) -> Bool {
+pub spec fn explains_its_failures(account: Account, known: Knowledge) -> Bool {
   every id in account.failures {
-    has_failed(statuses, id) and would_fail(account.verdict, probes, id)
+    has_failed(known.statuses, id) and would_fail(account.verdict, known.probes, id)
   }
 }
 
@@ -130,20 +121,15 @@ spec fn crosses_all(probes: [Probe], id: Int, links: [LinkId]) -> Bool {
 }
 
 // The probe crosses one of the fault's suspects, and it may pass.
-spec fn could_narrow(probe: Probe, verdict: Verdict, probes: [Probe], statuses: [Status]) -> Bool {
+spec fn could_narrow(probe: Probe, verdict: Verdict, known: Knowledge) -> Bool {
   (any link in probe.links { names(verdict, link) })
-    and not holds_a_break(probes, statuses, probe.links)
+    and not holds_a_break(known.probes, known.statuses, probe.links)
 }
 
-pub spec fn lists_the_helpful_probes(
-  account: Account,
-  probes: [Probe],
-  statuses: [Status],
-  prospects: [Prospect],
-) -> Bool {
-  every id in 0..probes.size {
-    is_helpful = could_narrow(probes[id], account.verdict, probes, statuses)
-    is_in_reach = prospects.get(id) is not some(:out_of_reach)
+pub spec fn lists_the_helpful_probes(account: Account, known: Knowledge) -> Bool {
+  every id in 0..known.probes.size {
+    is_helpful = could_narrow(known.probes[id], account.verdict, known)
+    is_in_reach = known.prospects.get(id) is not some(:out_of_reach)
     account.out_of_reach.has(id) == (is_helpful and not is_in_reach)
       and account.unfinished.has(id) == (is_helpful and is_in_reach)
       and if account.cannot_narrow { not (is_helpful and is_in_reach) }
@@ -151,59 +137,39 @@ pub spec fn lists_the_helpful_probes(
 }
 
 // The agent can hope for the probe's report, and it may pass, and it crosses just one of the links.
-pub spec fn can_tell_apart(
-  one: LinkId,
-  other: LinkId,
-  probes: [Probe],
-  statuses: [Status],
-  prospects: [Prospect],
-) -> Bool {
-  any id in 0..probes.size {
-    prospects.get(id) is some(:available | :awaited)
-      and probes[id].links.has(one) != probes[id].links.has(other)
-      and not holds_a_break(probes, statuses, probes[id].links)
+pub spec fn can_tell_apart(one: LinkId, other: LinkId, known: Knowledge) -> Bool {
+  any id in 0..known.probes.size {
+    known.prospects.get(id) is some(:available | :awaited)
+      and known.probes[id].links.has(one) != known.probes[id].links.has(other)
+      and not holds_a_break(known.probes, known.statuses, known.probes[id].links)
   }
 }
 
-pub spec fn lists_only_lookalikes(
-  account: Account,
-  probes: [Probe],
-  statuses: [Status],
-  prospects: [Prospect],
-) -> Bool {
+pub spec fn lists_only_lookalikes(account: Account, known: Knowledge) -> Bool {
   every links in account.lookalikes {
     every one in links {
-      names(account.verdict, one)
-        and every other in links { not can_tell_apart(one, other, probes, statuses, prospects) }
+      names(account.verdict, one) and every other in links { not can_tell_apart(one, other, known) }
     }
   }
 }
 
-pub spec fn on_same_failed_paths(
-  one: LinkId,
-  other: LinkId,
-  probes: [Probe],
-  statuses: [Status],
-) -> Bool {
-  every id in 0..probes.size {
-    if has_failed(statuses, id) { crosses(probes, id, one) == crosses(probes, id, other) }
+pub spec fn on_same_failed_paths(one: LinkId, other: LinkId, known: Knowledge) -> Bool {
+  every id in 0..known.probes.size {
+    if has_failed(known.statuses, id) {
+      crosses(known.probes, id, one) == crosses(known.probes, id, other)
+    }
   }
 }
 
 // Two suspects are listed together if neither a report nor a probe that's to come separates them.
-pub spec fn lists_every_lookalike(
-  account: Account,
-  probes: [Probe],
-  statuses: [Status],
-  prospects: [Prospect],
-) -> Bool {
+pub spec fn lists_every_lookalike(account: Account, known: Knowledge) -> Bool {
   every one: LinkId {
     every other: LinkId {
       if one != other
           and names(account.verdict, one)
           and names(account.verdict, other)
-          and on_same_failed_paths(one, other, probes, statuses)
-          and not can_tell_apart(one, other, probes, statuses, prospects) {
+          and on_same_failed_paths(one, other, known)
+          and not can_tell_apart(one, other, known) {
         any links in account.lookalikes { links.has(one) and links.has(other) }
       }
     }

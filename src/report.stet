@@ -43,18 +43,12 @@ pub fn describe(
 }
 
 fn findings_of(agent: Agent, topology: Topology, detail: Detail, shows_impact: Bool) -> Text {
-  // It's drawn from the agent's own reports, and from what it could still hope for at the end.
-  claim if agent.prospects(topology) returns hopes
-      and findings.describe(
-        topology, agent.ledger.statuses, agent.ledger.stamps, hopes, detail, shows_impact,
-      ) returns text {
+  claim if agent.knowledge(topology) returns known
+      and findings.describe(topology, known, detail, shows_impact) returns text {
     result == text
   }
 
-  prospects = agent.prospects(topology)
-  findings.describe(
-    topology, agent.ledger.statuses, agent.ledger.stamps, prospects, detail, shows_impact,
-  )
+  findings.describe(topology, agent.knowledge(topology), detail, shows_impact)
 }
 
 fn damage_words(topology: Topology, conditions: Conditions) -> List<Text> {

@@ -144,15 +144,14 @@ pub fn Simulation.run_round(edit self, conditions: Conditions) -> Round {
   }
 
   // With rechecks, every agent meets that of guarantees.no_false_alarm_as_links_return. Without
-  // them it has no stamps, so nothing that it says is unconfirmed.
+  // them, nothing that it says is unconfirmed.
   claim every agent in result.running {
-    if @recheck is none {
-      agent.ledger.stamps.size == 0
-    } else {
-      are_true_to_their_ticks(
-        @topology.probes, agent.ledger.statuses, agent.ledger.stamps, conditions,
-      )
-    }
+    agent.ledger.recheck == @recheck
+      and if @recheck is not none {
+        are_true_to_their_ticks(
+          @topology.probes, agent.ledger.statuses, agent.ledger.stamps, conditions,
+        )
+      }
   }
 
   claim @recheck == old @recheck

@@ -35,70 +35,54 @@ spec fn are_failures_of(failures: [ProbeId], fault: Fault) -> Bool {
     }
 }
 
-spec fn are_confirmations_of(
-  confirmed: Confirmations?,
-  probes: [Probe],
-  statuses: [Status],
-  stamps: [Stamp],
-) -> Bool {
+spec fn are_confirmations_of(confirmed: Confirmations?, known: Knowledge) -> Bool {
   if confirmed is some(failures) {
-    stamps.size > 0 and failures.is_of(probes, statuses, stamps)
+    known.recheck is not none and failures.is_of(known)
   } else {
-    stamps.size == 0
+    known.recheck is none
   }
 }
 
 // The clues and the reports agree about which probes are bound to fail.
-spec fn agree_on_paths(clues: [Clue], probes: [Probe], statuses: [Status]) -> Bool {
-  every probe in probes {
+spec fn agree_on_paths(clues: [Clue], known: Knowledge) -> Bool {
+  every probe in known.probes {
     evidence.holds_a_clue(clues, probe.links)
-      == evidence.holds_a_break(probes, statuses, probe.links)
+      == evidence.holds_a_break(known.probes, known.statuses, probe.links)
   }
 }
 
-proof fn breaks_on_paths(clues: [Clue], probes: [Probe], statuses: [Status]) {
-  require say_it_all(clues, probes, statuses)
-  claim agree_on_paths(clues, probes, statuses)
+proof fn breaks_on_paths(clues: [Clue], known: Knowledge) {
+  require say_it_all(clues, known.probes, known.statuses)
+  claim agree_on_paths(clues, known)
 }
 
-proof fn verdict_is_fair(verdict: Verdict, fault: Fault, probes: [Probe], statuses: [Status]) {
-  require every clue in fault.clues { is_true_clue(probes, statuses, clue) }
+proof fn verdict_is_fair(verdict: Verdict, fault: Fault, known: Knowledge) {
+  require every clue in fault.clues { is_true_clue(known.probes, known.statuses, clue) }
   require names_the_suspects(verdict, fault), covers_each(verdict, fault.clues)
-  claim meaning.is_fair(verdict, probes, statuses)
+  claim meaning.is_fair(verdict, known)
 }
 
-proof fn failures_are_explained(
-  account: Account,
-  fault: Fault,
-  probes: [Probe],
-  statuses: [Status],
-) {
-  require every clue in fault.clues { is_true_clue(probes, statuses, clue) }
+proof fn failures_are_explained(account: Account, fault: Fault, known: Knowledge) {
+  require every clue in fault.clues { is_true_clue(known.probes, known.statuses, clue) }
   require covers_each(account.verdict, fault.clues), are_failures_of(account.failures, fault)
-  claim meaning.explains_its_failures(account, probes, statuses)
+  claim meaning.explains_its_failures(account, known)
 }
 
-proof fn misses_no_lookalike(
-  account: Account,
-  fault: Fault,
-  clues: [Clue],
-  probes: [Probe],
-  statuses: [Status],
-  prospects: [Prospect],
-) {
-  require is_explained(fault), every clue in fault.clues { is_true_clue(probes, statuses, clue) }
-  require names_the_suspects(account.verdict, fault), agree_on_paths(clues, probes, statuses)
+proof fn misses_no_lookalike(account: Account, fault: Fault, clues: [Clue], known: Knowledge) {
+  require is_explained(fault),
+    every clue in fault.clues { is_true_clue(known.probes, known.statuses, clue) }
+  require names_the_suspects(account.verdict, fault), agree_on_paths(clues, known)
   require every group in fault.groups {
-    doubts.lists_alike(account.lookalikes, group, probes, prospects, clues)
+    doubts.lists_alike(account.lookalikes, group, known, clues)
   }
 
-  claim meaning.lists_every_lookalike(account, probes, statuses, prospects)
+  claim meaning.lists_every_lookalike(account, known)
 
   prove every one: LinkId {
     every other: LinkId {
       if meaning.names(account.verdict, one)
           and meaning.names(account.verdict, other)
-          and meaning.on_same_failed_paths(one, other, probes, statuses) {
+          and meaning.on_same_failed_paths(one, other, known) {
         faults.are_twins(one, other, fault.clues)
           and any group in fault.groups { group.has(one) and group.has(other) }
       }
@@ -107,8 +91,7 @@ proof fn misses_no_lookalike(
 
   prove every one: LinkId {
     every other: LinkId {
-      meaning.can_tell_apart(one, other, probes, statuses, prospects)
-        or doubts.are_alike(one, other, probes, prospects, clues)
+      meaning.can_tell_apart(one, other, known) or doubts.are_alike(one, other, known, clues)
     }
   }
 }

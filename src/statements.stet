@@ -9,10 +9,9 @@ import ./doubts
 import ./evidence { Clue, Contradiction, is_true_clue, say_it_all }
 import ./faults { Fault, is_explained }
 import ./impact { Impact }
-import ./knowledge { Prospect }
-import ./ledger { Stamp, Status }
+import ./knowledge { Knowledge }
 import ./meaning
-import ./topology { LinkId, Probe, ProbeId, probes_with }
+import ./topology { LinkId, ProbeId, probes_with }
 
 // The rest are counted, and their links are listed as other suspects.
 const explanations_shown = 5
@@ -56,23 +55,12 @@ pub type Statement =
   | masked(List<LinkId>)
   | never_arrived(List<ProbeId>)
 
-// There are no stamps without rechecks.
-pub fn list(
-  probes: [Probe],
-  statuses: [Status],
-  stamps: [Stamp],
-  prospects: [Prospect],
-  shows_impact: Bool,
-) -> List<Statement> {
-  require statuses.size == probes.size, prospects.size == probes.size
-  require stamps.size == 0 or stamps.size == probes.size
-  claim every statement in result {
-    meaning.is_true(statement, probes, statuses, stamps, prospects)
-  }
+pub fn list(known: Knowledge, shows_impact: Bool) -> List<Statement> {
+  claim every statement in result { meaning.is_true(statement, known) }
 
   // Every failed path is explained, or is named with the results that contradict it.
-  claim every id in 0..statuses.size {
-    if statuses[id] is :failed {
+  claim every id in 0..known.statuses.size {
+    if known.statuses[id] is :failed {
       any statement in result { meaning.accounts_for(statement, id) }
     }
   }
@@ -85,24 +73,25 @@ pub fn list(
   // The affected sites are named just when they're asked for.
   claim shows_impact == any statement in result { statement is :impact(_) }
 
-  found = diagnosis.diagnose(probes, statuses)
-  missing = probes_with(:requested, statuses)
+  found = diagnosis.diagnose(known.probes, known.statuses)
+  missing = probes_with(:requested, known.statuses)
   tally = Tally {
-    passed: statuses.count(status => status is :passed),
-    failed: statuses.count(status => status is :failed),
+    passed: known.statuses.count(status => status is :passed),
+    failed: known.statuses.count(status => status is :failed),
     missing: missing.size,
   }
 
   clues = found.faults.flat_map(fault => fault.clues)
-  survey = doubts.Survey(clues, probes, prospects)
-  confirmed = if stamps.is_empty() { none } else { Confirmations(probes, statuses, stamps) }
+  survey = doubts.Survey(clues, known)
+  confirmed = if known.recheck is none { none } else { Confirmations(known) }
 
-  recovered = passed_on_recheck(statuses, stamps)
+  recovered = passed_on_recheck(known)
   var said: List<Statement> = [:reports(tally), :recovered(recovered)]
-  if shows_impact { said.push(:impact(impact.assess(probes, statuses))) }
-  if tally.failed == 0 {
-    said.push(all_clear(recovered, probes, statuses, stamps, prospects))
+  if shows_impact {
+    said.push(:impact(impact.assess(known.probes, known.statuses)))
   }
+
+  if tally.failed == 0 { said.push(all_clear(recovered, known)) }
 
   for at, fault in found.faults {
     invariant every done in found.faults[..at] {
@@ -113,14 +102,12 @@ pub fn list(
       }
     }
 
-    said.push(
-      :fault(account_of(fault, survey, confirmed, clues, probes, statuses, stamps, prospects))
-    )
+    said.push(:fault(account_of(fault, survey, confirmed, clues, known)))
   }
 
   // The faults account for every failure but the contradicted ones, which come next.
-  prove every id in 0..statuses.size {
-    if statuses[id] is :failed {
+  prove every id in 0..known.statuses.size {
+    if known.statuses[id] is :failed {
       (any statement in said { meaning.accounts_for(statement, id) })
         or any named in found.contradictions { named.failed == id }
     }
@@ -132,32 +119,22 @@ pub fn list(
   said
 }
 
-fn passed_on_recheck(statuses: [Status], stamps: [Stamp]) -> List<ProbeId> {
-  claim every id: ProbeId {
-    result.has(id) == meaning.has_recovered(statuses, stamps, id)
+fn passed_on_recheck(known: Knowledge) -> List<ProbeId> {
+  claim every id: ProbeId { result.has(id) == meaning.has_recovered(known, id) }
+
+  var recovered = List<ProbeId>()
+  for probe, stamp in known.stamps {
+    if stamp.is_recheck and known.statuses[probe] is :passed { recovered.push(probe) }
   }
 
-  var probes = List<ProbeId>()
-  for probe, stamp in stamps {
-    if stamp.is_recheck and statuses[probe] is :passed { probes.push(probe) }
-  }
-
-  probes
+  recovered
 }
 
-fn all_clear(
-  recovered: [ProbeId],
-  probes: [Probe],
-  statuses: [Status],
-  stamps: [Stamp],
-  prospects: [Prospect],
-) -> Statement {
-  proved require every status in statuses { status is not :failed }
-  proved require every id: ProbeId {
-    recovered.has(id) == meaning.has_recovered(statuses, stamps, id)
-  }
+fn all_clear(recovered: [ProbeId], known: Knowledge) -> Statement {
+  proved require every status in known.statuses { status is not :failed }
+  proved require every id: ProbeId { recovered.has(id) == meaning.has_recovered(known, id) }
 
-  claim meaning.is_true(result, probes, statuses, stamps, prospects)
+  claim meaning.is_true(result, known)
 
   if recovered.is_empty() { :no_failure } else { :no_failure_remains }
 }
@@ -167,42 +144,39 @@ fn account_of(
   survey: doubts.Survey,
   confirmed: Confirmations?,
   clues: [Clue],
-  probes: [Probe],
-  statuses: [Status],
-  stamps: [Stamp],
-  prospects: [Prospect],
+  known: Knowledge,
 ) -> Account {
   proved require is_explained(fault),
-    every clue in fault.clues { is_true_clue(probes, statuses, clue) }
-  proved require say_it_all(clues, probes, statuses), survey.is_of(clues, probes, prospects)
-  proved require are_confirmations_of(confirmed, probes, statuses, stamps)
-  claim result.is_unconfirmed == meaning.is_unconfirmed(result.verdict, probes, statuses, stamps)
-  claim meaning.lists_the_helpful_probes(result, probes, statuses, prospects)
-  claim meaning.lists_only_lookalikes(result, probes, statuses, prospects)
-  claim meaning.lists_every_lookalike(result, probes, statuses, prospects)
-  claim meaning.is_fair(result.verdict, probes, statuses)
-  claim meaning.explains_its_failures(result, probes, statuses)
+    every clue in fault.clues { is_true_clue(known.probes, known.statuses, clue) }
+  proved require say_it_all(clues, known.probes, known.statuses), survey.is_of(clues, known)
+  proved require are_confirmations_of(confirmed, known)
+  claim result.is_unconfirmed == meaning.is_unconfirmed(result.verdict, known)
+  claim meaning.lists_the_helpful_probes(result, known)
+  claim meaning.lists_only_lookalikes(result, known)
+  claim meaning.lists_every_lookalike(result, known)
+  claim meaning.is_fair(result.verdict, known)
+  claim meaning.explains_its_failures(result, known)
   claim every clue in fault.clues {
     every id in clue.failures { result.failures.has(id) }
   }
 
-  open = doubts.about(fault, survey, clues, probes, prospects)
-  unfinished = open.untried.filter(probe => prospects[probe] is not :out_of_reach)
+  open = doubts.about(fault, survey, clues, known)
+  unfinished = open.untried.filter(probe => known.prospects[probe] is not :out_of_reach)
   verdict = verdict_on(fault)
-  proof verdict_is_fair(verdict, fault, probes, statuses)
+  proof verdict_is_fair(verdict, fault, known)
   account = Account {
     verdict,
-    is_unconfirmed: is_unconfirmed(verdict, confirmed, probes, statuses, stamps),
+    is_unconfirmed: is_unconfirmed(verdict, confirmed, known),
     failures: failures_of(fault),
     lookalikes: open.lookalikes,
     cannot_narrow: unfinished.is_empty() and fault.clues.size > 1,
-    out_of_reach: open.untried.filter(probe => prospects[probe] is :out_of_reach),
+    out_of_reach: open.untried.filter(probe => known.prospects[probe] is :out_of_reach),
     unfinished,
   }
 
-  proof failures_are_explained(account, fault, probes, statuses)
-  proof breaks_on_paths(clues, probes, statuses)
-  proof misses_no_lookalike(account, fault, clues, probes, statuses, prospects)
+  proof failures_are_explained(account, fault, known)
+  proof breaks_on_paths(clues, known)
+  proof misses_no_lookalike(account, fault, clues, known)
   account
 }
 
@@ -229,17 +203,11 @@ fn verdict_on(fault: Fault) -> Verdict {
   })
 }
 
-// Nothing needs confirming without rechecks. The last three are only for the claim.
-fn is_unconfirmed(
-  verdict: Verdict,
-  confirmed: Confirmations?,
-  probes: [Probe],
-  statuses: [Status],
-  stamps: [Stamp],
-) -> Bool {
-  proved require are_confirmations_of(confirmed, probes, statuses, stamps)
-  proved require meaning.is_fair(verdict, probes, statuses)
-  claim result == meaning.is_unconfirmed(verdict, probes, statuses, stamps)
+// Nothing needs confirming without rechecks. `known` is only for the claim.
+fn is_unconfirmed(verdict: Verdict, confirmed: Confirmations?, known: Knowledge) -> Bool {
+  proved require are_confirmations_of(confirmed, known)
+  proved require meaning.is_fair(verdict, known)
+  claim result == meaning.is_unconfirmed(verdict, known)
 
   failures = confirmed else return false
   match verdict {

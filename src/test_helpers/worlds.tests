@@ -1,7 +1,7 @@
 // Helpers for tests: small worlds, and a slow model that tries every set of broken links in them.
 import random
-import ../knowledge { Prospect }
-import ../ledger { Status }
+import ../knowledge { Knowledge, Prospect }
+import ../ledger { Stamp, Status }
 import ../topology { LinkId, Probe, ProbeId }
 
 const link_count = 8
@@ -66,6 +66,17 @@ pub fn World.prospects(
   requested: Prospect = :out_of_reach,
 ) -> List<Prospect> {
   @prospects_by(id => if @statuses[id] is :unasked { unasked } else { requested })
+}
+
+// Giving stamps turns rechecks on. Their interval makes no difference to a diagnosis.
+pub fn World.knowledge(self, prospects: [Prospect], stamps: [Stamp]? = none) -> Knowledge {
+  Knowledge {
+    probes: @probes,
+    statuses: @statuses,
+    prospects,
+    recheck: if stamps is none { none } else { 10 },
+    stamps: stamps else [],
+  }
 }
 
 pub fn is_cut(probe: Probe, down: [LinkId]) -> Bool { probe.links.any(link => down.has(link)) }
