@@ -55,19 +55,22 @@ pub proof fn keeps_its_cause(known: Knowledge, conditions: Conditions) {
 
 // It's worked out once for a diagnosis, which can have thousands of faults.
 pub type Confirmations {
+  pub readonly known: read Knowledge,
   uncleared: Holders,  // the uncleared links by probe, and none unless its failure is confirmed
 }
-
-pub spec fn Confirmations.is_of(self, known: Knowledge) -> Bool {
-  @uncleared.sets.size == known.probes.size and every id in 0..known.probes.size {
-    every link: LinkId {
-      @uncleared.sets[id].has(link) == (is_confirmed(known, id) and is_uncleared(known, id, link))
+  claim if @known.recheck is not none {
+    @uncleared.sets.size == @known.probes.size and every id in 0..@known.probes.size {
+      every link: LinkId {
+        @uncleared.sets[id].has(link)
+          == (is_confirmed(@known, id) and is_uncleared(@known, id, link))
+      }
     }
   }
-}
 
 pub fn Confirmations.new(known: Knowledge) -> Confirmations {
-  claim result.is_of(known)
+  claim identical(result.known, known)
+
+  if known.recheck is none { return Confirmations { known, uncleared: Holders([]) } }
 
   last_pass = last_passes(known)
   uncleared: List<List<LinkId>> = List.filled_by(known.probes.size, id => {
@@ -78,7 +81,7 @@ pub fn Confirmations.new(known: Knowledge) -> Confirmations {
     if stands { links.filter(link => not last_pass.has(link)) } else { [] }
   })
 
-  Confirmations { uncleared: Holders(uncleared) }
+  Confirmations { known, uncleared: Holders(uncleared) }
 }
 
 // Maps each link on a successful path to the latest tick in which one crossed it.
@@ -107,12 +110,16 @@ fn last_passes(known: Knowledge) -> Map<LinkId, Tick> {
   last_pass
 }
 
-// Whether some confirmed failure has just these as its uncleared links.
-pub fn Confirmations.confirm(self, links: [LinkId]) -> Bool {
+// Whether these links can be called broken. Nothing needs confirming without rechecks. With them,
+// some confirmed failure has to have just these as its uncleared links.
+pub fn Confirmations.support(self, links: [LinkId]) -> Bool {
   claim result
-    == (links.size > 0 and any path in @uncleared.sets {
-      every link: LinkId { path.has(link) == links.has(link) }
-    })
+    == (@known.recheck is none
+      or (links.size > 0 and any path in @uncleared.sets {
+        every link: LinkId { path.has(link) == links.has(link) }
+      }))
+
+  if @known.recheck is none { return true }
 
   @uncleared.of_any(links).any(id => {
     path = @uncleared.sets[id]

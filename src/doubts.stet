@@ -50,32 +50,23 @@ pub spec fn lists_alike(
 // The paths of the probes that may pass, by probe, with the others' left empty. It's worked out
 // once for a diagnosis, which can have thousands of faults.
 pub type Survey {
+  pub readonly known: read Knowledge,
+  pub readonly clues: [Clue],  // of all the faults, since one fault can spoil a probe of another
   hopeful: Holders,
   usable: Holders,  // only those that are available or awaited
 }
-
-pub spec fn Survey.is_of(self, clues: [Clue], known: Knowledge) -> Bool {
-  @hopeful.sets.size == known.probes.size
-    and @usable.sets.size == known.probes.size
-    and every id in 0..known.probes.size {
-      may_pass = not holds_a_clue(clues, known.probes[id].links)
-      is_usable = may_pass and known.prospects.get(id) is some(:available | :awaited)
-      (if may_pass {
-        @hopeful.sets[id] == known.probes[id].links
-      } else {
-        @hopeful.sets[id].size == 0
-      })
-        and if is_usable {
-          @usable.sets[id] == known.probes[id].links
-        } else {
-          @usable.sets[id].size == 0
-        }
+  claim @hopeful.sets.size == @known.probes.size
+    and @usable.sets.size == @known.probes.size
+    and every id in 0..@known.probes.size {
+      path = @known.probes[id].links
+      may_pass = not holds_a_clue(@clues, path)
+      is_usable = may_pass and @known.prospects.get(id) is some(:available | :awaited)
+      (if may_pass { @hopeful.sets[id] == path } else { @hopeful.sets[id].size == 0 })
+        and if is_usable { @usable.sets[id] == path } else { @usable.sets[id].size == 0 }
     }
-}
 
-// `clues` are those of all the faults, since one fault can spoil a probe of another.
-pub fn Survey.new(clues: [Clue], known: Knowledge) -> Survey {
-  claim result.is_of(clues, known)
+pub fn Survey.new(known: Knowledge, clues: [Clue]) -> Survey {
+  claim identical(result.known, known) and result.clues == clues
 
   index = evidence.index_clues(clues)
   hopeful: List<List<LinkId>> =
@@ -84,36 +75,33 @@ pub fn Survey.new(clues: [Clue], known: Knowledge) -> Survey {
     known.probes.size,
     id => if known.prospects[id] is :available | :awaited { hopeful[id] } else { [] },
   )
-  Survey { hopeful: Holders(hopeful), usable: Holders(usable) }
+  Survey { known, clues, hopeful: Holders(hopeful), usable: Holders(usable) }
 }
 
-// The last three are what the survey was made from, and only the claims need them.
-pub fn about(fault: Fault, survey: Survey, clues: [Clue], known: Knowledge) -> Doubts {
-  proved require survey.is_of(clues, known)
-  claim every links in result.lookalikes { look_alike(links, known, clues) }
+pub fn Survey.doubts_about(self, fault: Fault) -> Doubts {
+  claim every links in result.lookalikes { look_alike(links, @known, @clues) }
   claim every links in result.lookalikes {
     every link in links {
       any group in fault.groups { group.has(link) }
     }
   }
 
-  claim every group in fault.groups { lists_alike(result.lookalikes, group, known, clues) }
-
-  claim every id in result.untried { id < known.probes.size }
-  claim every id in 0..known.probes.size {
+  claim every group in fault.groups { lists_alike(result.lookalikes, group, @known, @clues) }
+  claim every id in result.untried { id < @known.probes.size }
+  claim every id in 0..@known.probes.size {
     result.untried.has(id)
-      == ((any link in known.probes[id].links {
+      == ((any link in @known.probes[id].links {
         any group in fault.groups { group.has(link) }
-      }) and not holds_a_clue(clues, known.probes[id].links))
+      }) and not holds_a_clue(@clues, @known.probes[id].links))
   }
 
   var lookalikes = List<List<LinkId>>()
   for at, group in fault.groups {
-    invariant every done in fault.groups[..at] { lists_alike(lookalikes, done, known, clues) }
+    invariant every done in fault.groups[..at] { lists_alike(lookalikes, done, @known, @clues) }
 
-    sets = survey.usable.unseparated(group).filter(links => links.size > 1)
+    sets = @usable.unseparated(group).filter(links => links.size > 1)
     lookalikes.append(sets)
   }
 
-  Doubts { lookalikes, untried: survey.hopeful.of_any(fault.groups.flat_map(group => group)) }
+  Doubts { lookalikes, untried: @hopeful.of_any(fault.groups.flat_map(group => group)) }
 }

@@ -11,7 +11,7 @@ fn doubts_after(failed: [List<LinkId>], last: List<LinkId>, prospect: Prospect) 
 
 fn doubts_of(fault: Fault, found: [Fault], known: Knowledge) -> Doubts {
   clues = found.flat_map(each_fault => each_fault.clues)
-  about(fault, Survey(clues, known), clues, known)
+  Survey(known, clues).doubts_about(fault)
 }
 
 test "links that every probe crosses together look alike" {

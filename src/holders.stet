@@ -52,7 +52,6 @@ fn note_set(edit by_item: Map<Size, List<Size>>, at: Size, set: [Size]) {
 // The positions of the sets that hold the item.
 pub fn Holders.of(self, item: Size) -> List<Size> {
   claim every at: Size { result.has(at) == (at < @sets.size and @sets[at].has(item)) }
-
   claim result == positions(@by_item, item)
 
   @by_item.get(item) else []

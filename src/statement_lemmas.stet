@@ -35,14 +35,6 @@ spec fn are_failures_of(failures: [ProbeId], fault: Fault) -> Bool {
     }
 }
 
-spec fn are_confirmations_of(confirmed: Confirmations?, known: Knowledge) -> Bool {
-  if confirmed is some(failures) {
-    known.recheck is not none and failures.is_of(known)
-  } else {
-    known.recheck is none
-  }
-}
-
 // The clues and the reports agree about which probes are bound to fail.
 spec fn agree_on_paths(clues: [Clue], known: Knowledge) -> Bool {
   every probe in known.probes {

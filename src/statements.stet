@@ -5,7 +5,7 @@ part statement_lemmas
 import ./confirmations { Confirmations }
 import ./covers
 import ./diagnosis
-import ./doubts
+import ./doubts { Survey }
 import ./evidence { Clue, Contradiction, is_true_clue, say_it_all }
 import ./faults { Fault, is_explained }
 import ./impact { Impact }
@@ -82,8 +82,8 @@ pub fn list(known: Knowledge, shows_impact: Bool) -> List<Statement> {
   }
 
   clues = found.faults.flat_map(fault => fault.clues)
-  survey = doubts.Survey(clues, known)
-  confirmed = if known.recheck is none { none } else { Confirmations(known) }
+  survey = Survey(known, clues)
+  confirmed = Confirmations(known)
 
   recovered = passed_on_recheck(known)
   var said: List<Statement> = [:reports(tally), :recovered(recovered)]
@@ -102,7 +102,7 @@ pub fn list(known: Knowledge, shows_impact: Bool) -> List<Statement> {
       }
     }
 
-    said.push(:fault(account_of(fault, survey, confirmed, clues, known)))
+    said.push(:fault(account_of(fault, known, survey, confirmed)))
   }
 
   // The faults account for every failure but the contradicted ones, which come next.
@@ -133,23 +133,16 @@ fn passed_on_recheck(known: Knowledge) -> List<ProbeId> {
 fn all_clear(recovered: [ProbeId], known: Knowledge) -> Statement {
   proved require every status in known.statuses { status is not :failed }
   proved require every id: ProbeId { recovered.has(id) == meaning.has_recovered(known, id) }
-
   claim meaning.is_true(result, known)
 
   if recovered.is_empty() { :no_failure } else { :no_failure_remains }
 }
 
-fn account_of(
-  fault: Fault,
-  survey: doubts.Survey,
-  confirmed: Confirmations?,
-  clues: [Clue],
-  known: Knowledge,
-) -> Account {
+fn account_of(fault: Fault, known: Knowledge, survey: Survey, confirmed: Confirmations) -> Account {
   proved require is_explained(fault),
     every clue in fault.clues { is_true_clue(known.probes, known.statuses, clue) }
-  proved require say_it_all(clues, known.probes, known.statuses), survey.is_of(clues, known)
-  proved require are_confirmations_of(confirmed, known)
+  proved require identical(survey.known, known), identical(confirmed.known, known)
+  proved require say_it_all(survey.clues, known.probes, known.statuses)
   claim result.is_unconfirmed == meaning.is_unconfirmed(result.verdict, known)
   claim meaning.lists_the_helpful_probes(result, known)
   claim meaning.lists_only_lookalikes(result, known)
@@ -160,13 +153,13 @@ fn account_of(
     every id in clue.failures { result.failures.has(id) }
   }
 
-  open = doubts.about(fault, survey, clues, known)
+  open = survey.doubts_about(fault)
   unfinished = open.untried.filter(probe => known.prospects[probe] is not :out_of_reach)
   verdict = verdict_on(fault)
   proof verdict_is_fair(verdict, fault, known)
   account = Account {
     verdict,
-    is_unconfirmed: is_unconfirmed(verdict, confirmed, known),
+    is_unconfirmed: is_unconfirmed(verdict, confirmed),
     failures: failures_of(fault),
     lookalikes: open.lookalikes,
     cannot_narrow: unfinished.is_empty() and fault.clues.size > 1,
@@ -175,8 +168,8 @@ fn account_of(
   }
 
   proof failures_are_explained(account, fault, known)
-  proof breaks_on_paths(clues, known)
-  proof misses_no_lookalike(account, fault, clues, known)
+  proof breaks_on_paths(survey.clues, known)
+  proof misses_no_lookalike(account, fault, survey.clues, known)
   account
 }
 
@@ -203,16 +196,13 @@ fn verdict_on(fault: Fault) -> Verdict {
   })
 }
 
-// Nothing needs confirming without rechecks. `known` is only for the claim.
-fn is_unconfirmed(verdict: Verdict, confirmed: Confirmations?, known: Knowledge) -> Bool {
-  proved require are_confirmations_of(confirmed, known)
-  proved require meaning.is_fair(verdict, known)
-  claim result == meaning.is_unconfirmed(verdict, known)
+fn is_unconfirmed(verdict: Verdict, confirmed: Confirmations) -> Bool {
+  proved require meaning.is_fair(verdict, confirmed.known)
+  claim result == meaning.is_unconfirmed(verdict, confirmed.known)
 
-  failures = confirmed else return false
   match verdict {
-    :broken(link) => not failures.confirm([link])
-    :at_least_one(links) => not failures.confirm(links)
+    :broken(link) => not confirmed.support([link])
+    :at_least_one(links) => not confirmed.support(links)
     :likely(_) => false
   }
 }
