@@ -36,16 +36,14 @@ Gossip:
 - In each tick, an agent sends all that it knows to three peers, taking them in turn, even those
   that it has never heard from. So a few agents that are cut off from hundreds seldom talk.
 - Gossip between two agents takes one fixed shortest route, and is lost if a link of it is down as
-  it's sent. News only gets around a dead link by way of other agents, so two agents on a ring can
-  be cut off though a working path joins them.
+  it's sent. News only gets around a dead link by way of other agents.
 - An agent waits 15 ticks for a report, or to hear from a peer at all. After that the peer's probes
   aren't available, until the report or its gossip does arrive. Ticks when the waiting agent is
   stopped don't count. A peer that's too slow is out of reach, just as a dead one is.
 
 Choosing a probe:
 - Failures whose suspects overlap make one fault. An agent asks for no probe of a fault while
-  another that could narrow it down is awaited, so a very tangled fault can outlast the round. The
-  diagnosis then says so.
+  another that could narrow it down is awaited.
 - The most telling probe is the one nearest to even odds of passing, with each smallest explanation
   taken to be as likely as any other. Probing goes on while any available probe could tell two
   explanations apart, even if one of them needs more broken links.
@@ -61,9 +59,8 @@ The report:
 - "No available probe can narrow this down" is only said under "Likely broken". Under "at least one
   of", the list of links that can't be told apart says as much.
 - A failure that several faults would explain is listed under one of them.
-- The search for the smallest explanations has a fixed budget for each fault. If that runs out, the
-  diagnosis still explains every failure, and says that the search was cut short. A single link that
-  explains the whole fault is always found.
+- A search that's cut short still explains every failure, and always finds a single link that
+  explains the whole fault.
 - At most five explanations of a fault are spelled out, even with `--full`. The rest are counted,
   and their links are among the other suspects.
 - An agent that's stopped in a round's last tick gives no diagnosis.
