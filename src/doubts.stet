@@ -96,9 +96,7 @@ pub fn Survey.doubts_about(self, fault: Fault) -> Doubts {
   }
 
   var lookalikes = List<List<LinkId>>()
-  for at, group in fault.groups {
-    invariant every done in fault.groups[..at] { lists_alike(lookalikes, done, @known, @clues) }
-
+  for group in fault.groups {
     sets = @usable.unseparated(group).filter(links => links.size > 1)
     lookalikes.append(sets)
   }

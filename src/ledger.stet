@@ -6,8 +6,8 @@ import ./topology { AgentId, ProbeId, Topology }
 // A probe whose report hasn't arrived stays `requested`, however long that takes.
 pub type Status = unasked | requested | passed | failed
 
-// How many ticks of the round go by before a failed probe is run again. Wherever it
-// matters whether rechecks are on, there's a `recheck: Interval?` to ask.
+// How many ticks of the round go by before a failed probe is run again. Rechecks are on just when
+// there is one, so code that needs to know is given a `recheck: Interval?`.
 pub type Interval = Int where 1 <= it <= damage.max_tick
 
 // Which run of a probe gave its result. It means nothing until the probe has one.
